@@ -1,0 +1,112 @@
+// The sheet of metal: which grain holds each cell, and which cells have been hammered. This module
+// keeps the books, and knows nothing of heat or chance.
+import random { Rng }
+import ./grid { Side, Spot, cell_count }
+
+// Grains are numbered in the order of their birth, and a number is never used again.
+pub type GrainId = Size
+
+pub type Cell = metal(GrainId) | impurity
+
+pub type Sheet {
+  pub readonly cells: List<Cell>,
+  pub readonly hammered: List<Bool>,
+  // The number of cells in each living grain.
+  pub readonly areas: Map<GrainId, Int>,
+  pub readonly impurities: Int,
+  pub readonly next_id: GrainId,
+}
+  claim @cells.size == cell_count and @hammered.size == cell_count
+  // **Nothing goes missing.**
+  claim @areas.values().sum() + @impurities == cell_count
+  // The books agree with the cells.
+  claim every id: GrainId {
+    (@areas.get(id) else 0) == @cells.count(cell => cell == :metal(id))
+  }
+  claim @impurities == @cells.count(cell => cell == :impurity)
+  claim every id, area in @areas { area > 0 and id < @next_id }
+
+// A sheet that's all one grain, number 0.
+pub fn Sheet.single_crystal() -> Sheet {
+  var areas = Map<GrainId, Int>()
+  areas[0] = cell_count
+  Sheet {
+    cells: List.filled(cell_count, Cell.metal(0)),
+    hammered: List.filled(cell_count, false),
+    areas,
+    impurities: 0,
+    next_id: 1,
+  }
+}
+
+// A sheet that has frozen outward from some random seeds, so each cell belongs to the nearest.
+pub fn Sheet.cast(grain_count: Size, edit rng: Rng) -> Sheet {
+  require 1 <= grain_count <= cell_count
+
+  seeds = rng.sample(List.filled_by(cell_count, spot => spot), grain_count)
+  var sheet = Sheet.single_crystal()
+  sheet.next_id = grain_count
+  for spot in 0..cell_count {
+    nearest = seeds.find_min_by(seed => grid.distance_squared(seed, spot))
+    sheet.assign(spot, :metal(nearest else panic("there's at least one seed")))
+  }
+
+  sheet
+}
+
+pub fn Sheet.grain_at(self, spot: Spot) -> GrainId? {
+  if @cells[spot] is :metal(id) { id } else { none }
+}
+
+// A grain that has been lost has no area.
+pub fn Sheet.area(self, id: GrainId) -> Int { @areas.get(id) else 0 }
+
+// Gives a cell to the grain on one side of it. Does nothing unless both cells are metal.
+pub fn Sheet.join(edit self, spot: Spot, side: Side) {
+  other = grid.neighbor(spot, side) else return
+  if @cells[spot] is :metal(_) and @cells[other] is :metal(id) { @assign(spot, :metal(id)) }
+}
+
+pub fn Sheet.add_impurity(edit self, spot: Spot) { @assign(spot, :impurity) }
+
+pub fn Sheet.hammer(edit self, spot: Spot) { @hammered[spot] = true }
+
+pub fn Sheet.heal(edit self, spot: Spot) { @hammered[spot] = false }
+
+pub fn Sheet.is_hammered_metal(self, spot: Spot) -> Bool {
+  @hammered[spot] and @cells[spot] is :metal(_)
+}
+
+// Makes one new grain of whatever hammered metal is at these spots, which heals it.
+pub fn Sheet.give_birth(edit self, spots: [Spot]) {
+  id = @next_id
+  @next_id += 1
+  for spot in spots {
+    if @is_hammered_metal(spot) {
+      @assign(spot, :metal(id))
+      @heal(spot)
+    }
+  }
+}
+
+// Every change to a cell goes through here.
+fn Sheet.assign(edit self, spot: Spot, cell: Cell) {
+  require if cell is :metal(id) { id < @next_id }
+  claim @cells == (old @cells).with_item_at(spot, cell)
+  claim @hammered == old @hammered and @next_id == old @next_id
+
+  match @cells[spot] {
+    :metal(id) => {
+      left = (@areas.get(id) else panic("a cell's grain is alive")) - 1
+      if left == 0 { _ = @areas.swap_remove(id) } else { @areas[id] = left }
+    }
+    :impurity => @impurities -= 1
+  }
+
+  match cell {
+    :metal(id) => @areas.get_or_insert(id, 0) += 1
+    :impurity => @impurities += 1
+  }
+
+  @cells[spot] = cell
+}
