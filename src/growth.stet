@@ -25,6 +25,12 @@ const contacts = [
 // none.
 const flame_agitation = 1.5
 
+// The chance that a hammered cell heals in one step under the torch.
+const flame_healing = 0.02
+
+// A fresh grain needs this many hammered cells, of the nine around where it starts.
+const smallest_newborn = 5
+
 pub fn is_cold(degrees: Degrees) -> Bool { degrees < waking_point }
 
 // Rises from just above 0 at the waking point to 1 under the torch.
@@ -86,5 +92,39 @@ pub fn shift_borders(edit sheet: Sheet, temperatures: Heat, edit rng: Rng) {
     if rng.chance(join_chance(degrees, added_length(sheet, spot, from, to))) {
       sheet.join(spot, side)
     }
+  }
+}
+
+// A cell is as it was, or else it was warm, hammered metal and now belongs to a grain that's new.
+spec fn stayed_or_was_born(before: Sheet, after: Sheet, temperatures: Heat, spot: Spot) -> Bool {
+  after.cells[spot] == before.cells[spot]
+    or (temperatures.at(spot) >= waking_point
+      and before.hammered[spot]
+      and before.cells[spot] is :metal(_)
+      and after.cells[spot] is :metal(id)
+      and id >= before.next_id)
+}
+
+// Lets warm, hammered metal heal. Where there's enough of it together, it heals as a fresh grain.
+pub fn recrystallize(edit sheet: Sheet, temperatures: Heat, edit rng: Rng) {
+  claim every spot in 0..cell_count { stayed_or_was_born(old sheet, sheet, temperatures, spot) }
+
+  for center in 0..cell_count {
+    invariant sheet.next_id >= old sheet.next_id
+    invariant every spot in 0..cell_count {
+      if sheet.is_hammered_metal(spot) { (old sheet).is_hammered_metal(spot) }
+    }
+
+    invariant every spot in 0..cell_count {
+      stayed_or_was_born(old sheet, sheet, temperatures, spot)
+    }
+
+    degrees = temperatures.at(center)
+    if not sheet.is_hammered_metal(center) or is_cold(degrees) { continue }
+    if not rng.chance(flame_healing * warmth(degrees)) { continue }
+
+    cradle = grid.disc(center, 1)
+      .filter(spot => sheet.is_hammered_metal(spot) and not is_cold(temperatures.at(spot)))
+    if cradle.size >= smallest_newborn { sheet.give_birth(cradle) } else { sheet.heal(center) }
   }
 }

@@ -82,3 +82,26 @@ test "a lone grain shrinks away, unless impurities pin its border" {
   for at in 0..rim.size by 3 { sheet.add_impurity(rim[at]) }
   expect annealed(sheet, 900, 1500).area(1) > sheet.area(1) / 2
 }
+
+fn hammered_and_held_at(degrees: Degrees) -> Sheet {
+  var sheet = Sheet.single_crystal(), rng = random.new(3)
+  for spot in grid.disc(middle, 5) { sheet.hammer(spot) }
+  temperatures = Heat.new(degrees)
+  for _ in 0..1000 { recrystallize(edit sheet, temperatures, edit rng) }
+  sheet
+}
+
+test "warm hammered metal breaks into small grains, and heals" {
+  sheet = hammered_and_held_at(800)
+  expect sheet.areas.size > 8
+  expect sheet.areas.all((id, area) => id == 0 or 5 <= area <= 9)
+  expect not sheet.hammered.has(true)
+  expect helpers
+    .spots_where(spot => sheet.grain_at(spot) != 0)
+    .all(spot => grid.disc(middle, 5).has(spot))
+}
+
+test "cold hammered metal waits" {
+  sheet = hammered_and_held_at(299)
+  expect sheet.areas.size == 1 and sheet.is_hammered_metal(middle)
+}

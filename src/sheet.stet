@@ -79,13 +79,28 @@ pub fn Sheet.is_hammered_metal(self, spot: Spot) -> Bool {
 
 // Makes one new grain of whatever hammered metal is at these spots, which heals it.
 pub fn Sheet.give_birth(edit self, spots: [Spot]) {
+  claim @next_id == old @next_id + 1
+  claim every spot in 0..cell_count { follows_birth(old self, self, spots, spot) }
+
   id = @next_id
   @next_id += 1
-  for spot in spots {
+  for done, spot in spots {
+    invariant every other in 0..cell_count { follows_birth(old self, self, spots[..done], other) }
+
     if @is_hammered_metal(spot) {
       @assign(spot, :metal(id))
       @heal(spot)
     }
+  }
+}
+
+// A cell is in the new grain if it was hammered metal at one of these spots, and else it's as it
+// was.
+spec fn follows_birth(before: Sheet, after: Sheet, spots: [Spot], spot: Spot) -> Bool {
+  if spots.has(spot) and before.hammered[spot] and before.cells[spot] is :metal(_) {
+    after.cells[spot] == :metal(before.next_id) and not after.hammered[spot]
+  } else {
+    after.cells[spot] == before.cells[spot] and after.hammered[spot] == before.hammered[spot]
   }
 }
 
