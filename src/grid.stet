@@ -7,6 +7,8 @@ pub const cell_count = width * height
 // A cell's place, counted along the rows from the top left.
 pub type Spot = Int where 0 <= it < cell_count
 
+pub const middle: Spot = height / 2 * width + width / 2
+
 pub table Side | dx: Int | dy: Int {
   north        | 0       | -1
   east         | 1       | 0

@@ -1,4 +1,4 @@
-import ./helpers { middle, plant_grain }
+import ./helpers { plant_grain }
 
 // Measures all the borders from scratch: 3 for each shared side and 2 for each shared corner.
 fn border_length(sheet: Sheet) -> Int {
@@ -75,17 +75,17 @@ test "large grains absorb small ones" {
 
 test "a lone grain shrinks away, unless impurities pin its border" {
   var sheet = Sheet.single_crystal()
-  plant_grain(edit sheet, grid.disc(middle, 5))
+  plant_grain(edit sheet, grid.disc(grid.middle, 5))
   expect annealed(sheet, 900, 1500).area(1) == 0
 
-  rim = grid.disc(middle, 5).filter(spot => grid.distance_squared(spot, middle) > 20)
+  rim = grid.disc(grid.middle, 5).filter(spot => grid.distance_squared(spot, grid.middle) > 20)
   for at in 0..rim.size by 3 { sheet.add_impurity(rim[at]) }
   expect annealed(sheet, 900, 1500).area(1) > sheet.area(1) / 2
 }
 
 fn hammered_and_held_at(degrees: Degrees) -> Sheet {
   var sheet = Sheet.single_crystal(), rng = random.new(3)
-  for spot in grid.disc(middle, 5) { sheet.hammer(spot) }
+  for spot in grid.disc(grid.middle, 5) { sheet.hammer(spot) }
   temperatures = Heat.new(degrees)
   for _ in 0..1000 { recrystallize(edit sheet, temperatures, edit rng) }
   sheet
@@ -98,10 +98,10 @@ test "warm hammered metal breaks into small grains, and heals" {
   expect not sheet.hammered.has(true)
   expect helpers
     .spots_where(spot => sheet.grain_at(spot) != 0)
-    .all(spot => grid.disc(middle, 5).has(spot))
+    .all(spot => grid.disc(grid.middle, 5).has(spot))
 }
 
 test "cold hammered metal waits" {
   sheet = hammered_and_held_at(299)
-  expect sheet.areas.size == 1 and sheet.is_hammered_metal(middle)
+  expect sheet.areas.size == 1 and sheet.is_hammered_metal(grid.middle)
 }

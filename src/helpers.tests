@@ -1,8 +1,7 @@
-// Sheets that are laid out by hand, for tests.
+// Ways for tests to lay out a sheet by hand, and to let time pass.
 import ./grid { Spot, cell_count }
 import ./sheet { Sheet }
-
-pub const middle: Spot = grid.height / 2 * grid.width + grid.width / 2
+import ./workshop { Workshop }
 
 pub fn spots_where(is_chosen: fn(Spot) -> Bool) -> List<Spot> {
   List.filled_by(cell_count, spot => Spot(spot)).filter(is_chosen)
@@ -11,4 +10,8 @@ pub fn spots_where(is_chosen: fn(Spot) -> Bool) -> List<Spot> {
 pub fn plant_grain(edit sheet: Sheet, spots: [Spot]) {
   for spot in spots { sheet.hammer(spot) }
   sheet.give_birth(spots)
+}
+
+pub fn pass_days(edit shop: Workshop, days: Size) {
+  for _ in 0..days * workshop.steps_per_day { shop.step() }
 }

@@ -1,0 +1,99 @@
+// One sheet on the bench: the player's tools, and the passing of time. The same seed and the same
+// actions always give the same city.
+import random { Rng }
+import ./grid { Side, Spot }
+import ./growth
+import ./heat { Degrees, Heat, PerMille }
+import ./sheet { Sheet }
+import ./town { Town }
+
+const founder_count = 48
+pub const steps_per_day = 60
+
+const torch_power: PerMille = 60
+const water_power: PerMille = 150
+
+// The share of the cells within reach that one pinch of impurities lands on.
+const pinch_percent = 5
+
+// What the player is playing over the metal.
+pub type Jet = off | torch | water
+
+pub table Furnace | degrees: Degrees | next: Furnace {
+  off             | heat.room        | :warm
+  warm            | 400              | :hot
+  hot             | 650              | :off
+}
+
+pub table Reach | radius: Size | next: Reach {
+  narrow        | 2            | :medium
+  medium        | 4            | :wide
+  wide          | 7            | :narrow
+}
+
+pub type Workshop {
+  pub readonly sheet: Sheet,
+  pub readonly temperatures: Heat,
+  pub readonly town: Town,
+  // The center of every tool.
+  pub readonly hand: Spot = grid.middle,
+  pub readonly reach: Reach = :medium,
+  pub readonly jet: Jet = :off,
+  pub readonly furnace: Furnace = :warm,
+  steps_today: Size = 0,
+  rng: Rng,
+}
+
+pub fn Workshop.new(seed: i128) -> Workshop {
+  var rng = random.new(seed)
+  sheet = Sheet.cast(founder_count, edit rng)
+  town = Town.new(sheet, first_name: rng.below(1000))
+  Workshop { sheet, temperatures: Heat.new(Furnace.warm.degrees), town, rng }
+}
+
+pub fn Workshop.within_reach(self) -> List<Spot> { grid.disc(@hand, @reach.radius) }
+
+// The hand stops at the sheet's edge.
+pub fn Workshop.move_hand(edit self, side: Side, cells: Size) {
+  for _ in 0..cells { @hand = grid.neighbor(@hand, side) else return }
+}
+
+pub fn Workshop.toggle_jet(edit self, jet: Jet) {
+  @jet = if @jet == jet { :off } else { jet }
+}
+
+pub fn Workshop.turn_furnace(edit self) { @furnace = @furnace.next }
+pub fn Workshop.change_reach(edit self) { @reach = @reach.next }
+
+pub fn Workshop.hammer(edit self) {
+  for spot in @within_reach() { @sheet.hammer(spot) }
+}
+
+pub fn Workshop.sprinkle(edit self) {
+  before = copy @sheet
+  spots = @within_reach()
+  for spot in @rng.sample(spots, (spots.size * pinch_percent).ceil_div(100)) {
+    @sheet.add_impurity(spot)
+  }
+
+  @town.observe(before, @sheet)
+}
+
+pub fn Workshop.step(edit self) {
+  match @jet {
+    :off => {}
+    :torch => @temperatures.expose(@within_reach(), heat.flame, torch_power)
+    :water => @temperatures.expose(@within_reach(), heat.room, water_power)
+  }
+
+  @temperatures.step(@furnace.degrees)
+
+  // Births come last, so that the town sees every grain before it can be absorbed.
+  before = copy @sheet
+  growth.shift_borders(edit @sheet, @temperatures, edit @rng)
+  growth.recrystallize(edit @sheet, @temperatures, edit @rng)
+  @town.observe(before, @sheet)
+
+  @steps_today = (@steps_today + 1) % steps_per_day
+  if @steps_today == 0 { @town.start_next_day() }
+}
