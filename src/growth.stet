@@ -34,7 +34,7 @@ const smallest_newborn = 5
 pub fn is_cold(degrees: Degrees) -> Bool { degrees < waking_point }
 
 // Rises from just above 0 at the waking point to 1 under the torch.
-fn warmth(degrees: Degrees) -> F64 {
+pub fn warmth(degrees: Degrees) -> F64 {
   require not is_cold(degrees)
 
   F64(degrees - waking_point + 1) / F64(heat.flame - waking_point + 1)

@@ -1,0 +1,140 @@
+// Draws the sheet. A character holds two pixels, one above the other, so that pixels are square.
+import colors
+import math { tau }
+import extra/tui { Frame, Style }
+import ./grid { Spot }
+import ./heat { Degrees }
+import ./growth
+import ./sheet { GrainId }
+import ./workshop { Workshop }
+
+// A color in Oklab, where an even mix looks even.
+data Tint { lightness: F64, a: F64, b: F64 }
+
+const soot = Tint { lightness: 0.1, a: 0.0, b: 0.0 }
+const chalk = Tint { lightness: 1.0, a: 0.0, b: 0.0 }
+const frost = Tint { lightness: 0.45, a: -0.02, b: -0.09 }
+const ember = Tint { lightness: 0.65, a: 0.2, b: 0.12 }
+const blaze = Tint { lightness: 0.95, a: 0.04, b: 0.19 }
+
+fn Tint.mix(self, other: Tint, share: F64) -> Tint {
+  Tint {
+    lightness: @lightness + (other.lightness - @lightness) * share,
+    a: @a + (other.a - @a) * share,
+    b: @b + (other.b - @b) * share,
+  }
+}
+
+fn Tint.color(self) -> tui.Color {
+  color = colors.oklab(@lightness, @a, @b)
+  :rgb(color.red(), color.green(), color.blue())
+}
+
+// Hues are a golden angle apart, so grains that are born together look different.
+fn grain_tint(id: GrainId) -> Tint {
+  hue = F64(id) * 0.381966 * tau
+  Tint { lightness: 0.62 + 0.055 * F64(id % 4), a: 0.11 * hue.cos(), b: 0.11 * hue.sin() }
+}
+
+pub fn grain_color(id: GrainId) -> tui.Color { grain_tint(id).color() }
+
+// Cold metal is dull and blue, and hot metal glows red and then yellow.
+fn Tint.at_temperature(self, degrees: Degrees) -> Tint {
+  if growth.is_cold(degrees) { return @mix(frost, 0.4) }
+  warmth = growth.warmth(degrees)
+  @mix(ember.mix(blaze, warmth * warmth), 0.65 * warmth)
+}
+
+// The sheet's size in pixels.
+data Scale { width: Int, height: Int }
+
+// The largest picture of the sheet's shape that fits in this many characters.
+fn Scale.fitting(columns: Size, rows: Size) -> Scale {
+  width = min(columns, 2 * rows * grid.width / grid.height)
+  Scale { width, height: (width * grid.height / grid.width).round_up(2) }
+}
+
+// The columns and rows that the picture uses, of those that it's offered.
+pub fn size_within(columns: Size, rows: Size) -> (Size, Size) {
+  scale = Scale.fitting(columns, rows)
+  (scale.width, scale.height / 2)
+}
+
+fn Scale.spot_at(self, x: Size, y: Size) -> Spot? {
+  grid.spot_at(x * grid.width / @width, y * grid.height / @height)
+}
+
+// The column and row of the character that shows the middle of a cell.
+fn Scale.place_of(self, spot: Spot) -> (Int, Int) {
+  x = (2 * grid.column(spot) + 1) * @width / (2 * grid.width)
+  y = (2 * grid.row(spot) + 1) * @height / (2 * grid.height)
+  (x, y / 2)
+}
+
+// A border is drawn on the grain to its left or above it, like a shadow.
+fn is_border(shop: Workshop, scale: Scale, x: Size, y: Size, id: GrainId) -> Bool {
+  [scale.spot_at(x + 1, y), scale.spot_at(x, y + 1)].any(next => {
+    next is some(spot) and shop.sheet.grain_at(spot) is some(other) and other != id
+  })
+}
+
+fn is_rim_of_reach(shop: Workshop, spot: Spot) -> Bool {
+  radius = shop.reach.radius
+  radius * (radius - 1) < grid.distance_squared(spot, shop.hand) <= radius * (radius + 1)
+}
+
+fn pixel(shop: Workshop, scale: Scale, x: Size, y: Size) -> Tint {
+  spot = scale.spot_at(x, y) else panic("the pixel is in the picture")
+  id = shop.sheet.grain_at(spot) else return soot
+
+  var tint = grain_tint(id).at_temperature(shop.temperatures.at(spot))
+  if shop.sheet.hammered[spot] {
+    tint = tint.mix(if (x + y) % 2 == 0 { soot } else { chalk }, 0.25)
+  }
+
+  if is_border(shop, scale, x, y, id) { tint = tint.mix(soot, 0.22) }
+  if is_rim_of_reach(shop, spot) { tint = tint.mix(chalk, 0.55) }
+  tint
+}
+
+// What a character shows on a terminal that has too few colors to tell grains apart.
+fn plain_glyph(shop: Workshop, scale: Scale, column: Size, row: Size) -> Str {
+  upper = scale.spot_at(column, 2 * row) else panic("the character is in the picture")
+  lower = scale.spot_at(column, 2 * row + 1) else panic("the character is in the picture")
+  (some(upper_id), some(lower_id)) =
+    (shop.sheet.grain_at(upper), shop.sheet.grain_at(lower)) else return "●"
+
+  if is_rim_of_reach(shop, upper) { return "·" }
+  match (
+    is_border(shop, scale, column, 2 * row, upper_id),
+    is_border(shop, scale, column, 2 * row + 1, lower_id),
+  ) {
+    (true, true) => "█"
+    (true, false) => "▀"
+    (false, true) => "▄"
+    (false, false) => if shop.sheet.hammered[upper] or shop.sheet.hammered[lower] {
+      "x"
+    } else {
+      " "
+    }
+  }
+}
+
+pub fn draw(edit frame: Frame, shop: Workshop, has_color: Bool) {
+  scale = Scale.fitting(frame.columns, frame.rows)
+  hand = scale.place_of(shop.hand)
+  for row in 0..scale.height / 2 {
+    for column in 0..scale.width {
+      mark: Str? = if (column, row) == hand { "+" } else { none }
+      if not has_color {
+        frame.put(column, row, mark else plain_glyph(shop, scale, column, row), Style {})
+        continue
+      }
+
+      (upper, lower) =
+        (pixel(shop, scale, column, 2 * row), pixel(shop, scale, column, 2 * row + 1))
+      (ink, paper) = if mark is none { (upper, lower) } else { (soot, upper.mix(lower, 0.5)) }
+      frame.put(column, row, mark else "▀", Style { color: ink.color(), background: paper.color() })
+    }
+  }
+}

@@ -1,0 +1,37 @@
+fn drawn(shop: Workshop, size: (Int, Int), has_color: Bool) -> Text {
+  var frame = Frame.new(size)
+  draw(edit frame, shop, has_color)
+  frame.text()
+}
+
+test "the picture fits its room" (columns: u8, rows: u8) {
+  (width, height) = size_within(columns, rows)
+  expect width <= columns and height <= rows
+}
+
+expect size_within(52, 18) == (52, 18) and size_within(200, 36) == (104, 36)
+
+test "the hand is drawn in every corner, at any size" {
+  var shop = Workshop.new(1)
+  shop.move_hand(each(:north, :south), 99)
+  shop.move_hand(each(:east, :west), 99)
+  expect drawn(shop, each((3, 1), (52, 18), (77, 31)), each(true, false)).count("+") == 1
+}
+
+test "nothing is drawn where there's no room" {
+  expect drawn(Workshop.new(1), each((0, 0), (1, 1), (9, 0)), true).is_blank()
+}
+
+test "impurities and hammer marks show without color" {
+  var shop = Workshop.new(1)
+  shop.hammer()
+  shop.sprinkle()
+  picture = drawn(shop, (52, 18), false)
+  expect picture.contains("●") and picture.contains("xx")
+}
+
+test "the torch makes metal brighter, and water makes it bluer" {
+  tint = grain_tint(each(0..8))
+  expect tint.at_temperature(1200).lightness > tint.at_temperature(400).lightness
+  expect tint.at_temperature(20).b < tint.at_temperature(400).b
+}
