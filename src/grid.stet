@@ -16,6 +16,8 @@ pub table Side | dx: Int | dy: Int {
   west         | -1      | 0
 }
 
+pub fn spots() -> List<Spot> { List.filled_by(cell_count, spot => Spot(spot)) }
+
 pub fn column(spot: Spot) -> Int { spot % width }
 pub fn row(spot: Spot) -> Int { spot / width }
 
@@ -42,16 +44,16 @@ pub fn distance_squared(a: Spot, b: Spot) -> Int {
 
 // The spots within `radius` and a half of the center. The half makes small discs look round.
 pub fn disc(center: Spot, radius: Size) -> List<Spot> {
-  var spots = List<Spot>()
+  var inside = List<Spot>()
   for dy in -radius..=radius {
     for dx in -radius..=radius {
       if dx * dx + dy * dy <= radius * (radius + 1) and offset(center, dx, dy) is some(spot) {
-        spots.push(spot)
+        inside.push(spot)
       }
     }
   }
 
-  spots
+  inside
 }
 
 expect Side.all.filter_map(side => neighbor(0, side)) == [1, width]

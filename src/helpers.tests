@@ -1,11 +1,9 @@
 // Ways for tests to lay out a sheet by hand, and to let time pass.
-import ./grid { Spot, cell_count }
+import ./grid { Spot }
 import ./sheet { Sheet }
 import ./workshop { Workshop }
 
-pub fn spots_where(is_chosen: fn(Spot) -> Bool) -> List<Spot> {
-  List.filled_by(cell_count, spot => Spot(spot)).filter(is_chosen)
-}
+pub fn spots_where(is_chosen: fn(Spot) -> Bool) -> List<Spot> { grid.spots().filter(is_chosen) }
 
 pub fn plant_grain(edit sheet: Sheet, spots: [Spot]) {
   for spot in spots { sheet.hammer(spot) }

@@ -43,7 +43,7 @@ pub fn Sheet.single_crystal() -> Sheet {
 pub fn Sheet.cast(grain_count: Size, edit rng: Rng) -> Sheet {
   require 1 <= grain_count <= cell_count
 
-  seeds = rng.sample(List.filled_by(cell_count, spot => spot), grain_count)
+  seeds = rng.sample(grid.spots(), grain_count)
   var sheet = Sheet.single_crystal()
   sheet.next_id = grain_count
   for spot in 0..cell_count {
