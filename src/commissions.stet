@@ -16,27 +16,18 @@ pub type Wish =
   | fine_edge(Side, Percent)  // fine grains cover this much of an edge
   | giant(Percent)            // one grain covers this much of the sheet
 
-pub data Commission { request: Text, wishes: List<Wish> }
+pub data Commission { piece: Text, wishes: List<Wish> }
 
 pub const order_book: List<Commission> = [
+  Commission { piece: "A knife for the cook", wishes: [:fine_edge(:south, 60)] },
+  Commission { piece: "A gem for the jeweler", wishes: [:giant(40)] },
   Commission {
-    request: "The cutler wants a knife with a fine bottom edge.",
-    wishes: [:fine_edge(:south, 60)],
-  },
-  Commission { request: "The jeweler wants one great crystal to cut.", wishes: [:giant(40)] },
-  Commission {
-    request: "The captain wants a sword, fine on top and bottom.",
+    piece: "A sword for the captain",
     wishes: [:fine_edge(:north, 70), :fine_edge(:south, 70)],
   },
-  Commission {
-    request: "The aviator wants a blade of one enormous crystal.",
-    wishes: [:giant(75)],
-  },
-  Commission {
-    request: "The mason wants a chisel: a fine tip, a solid shaft.",
-    wishes: [:fine_edge(:east, 85), :giant(70)],
-  },
-  Commission { request: "The astronomer wants a mirror without a seam.", wishes: [:giant(97)] },
+  Commission { piece: "A turbine for the aviator", wishes: [:giant(75)] },
+  Commission { piece: "A chisel for the mason", wishes: [:fine_edge(:east, 75), :giant(70)] },
+  Commission { piece: "A mirror for the stargazer", wishes: [:giant(97)] },
 ]
 
 pub fn is_on_edge(spot: Spot, side: Side) -> Bool {

@@ -14,6 +14,7 @@ pub type Event =
   | lost(grain: GrainId, age: Int, fate: Fate)
   | became_oldest(grain: GrainId, age: Int)
   | left_alone(grain: GrainId)
+  | delivered(piece: Text)
 
 pub data Entry { day: Day, event: Event }
 
@@ -71,6 +72,8 @@ pub fn Town.observe(edit self, before: Sheet, after: Sheet) {
   if before.areas.size > 1 and after.areas.keys() is [survivor] { @record(:left_alone(survivor)) }
 }
 
+pub fn Town.record_delivery(edit self, piece: Str) { @record(:delivered(piece)) }
+
 fn Town.record(edit self, event: Event) { @chronicle.push(Entry { day: @today, event }) }
 
 fn Town.record_oldest(edit self) {
@@ -111,6 +114,7 @@ pub fn Town.tell(self, event: Event) -> Text {
     :became_oldest(grain, 0) => "{@name(grain)} is the oldest survivor, by a moment."
     :became_oldest(grain, age) => "{@name(grain)} is now the oldest survivor, at {days(age)}."
     :left_alone(grain) => "{@name(grain)} has no neighbors left, and is the whole city."
+    :delivered(piece) => "{piece} is delivered, and the city rings its bells."
   }
 }
 

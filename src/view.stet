@@ -2,6 +2,7 @@
 import extra/term_ui as ui
 import extra/tui { Key, Run, Style }
 import ./app { App }
+import ./commissions { Verdict, Wish, order_book }
 import ./grid { Side }
 import ./growth
 import ./picture
@@ -32,6 +33,7 @@ pub fn show(edit game: App, has_color: Bool) {
   key_bar(game)
 
   handle_tool_keys(edit game.shop)
+  if ui.is_pressed(:enter) { game.deliver() }
   if ui.is_pressed(:char('p')) { game.is_paused = not game.is_paused }
   if ui.is_pressed(:char('q')) { ui.quit() }
   if not game.is_paused and ui.every("tick", app.tick) { game.advance() }
@@ -109,12 +111,54 @@ fn bench(game: App, has_color: Bool) {
 }
 
 fn sidebar(game: App) {
+  commission_card(game)
+  ui.spacer()
+
   shop = game.shop
   degrees = shop.temperatures.at(shop.hand)
   ui.label("Here: {degrees}°C{if growth.is_cold(degrees) { ", cold" } else { "" }}", style: heading)
   citizen_card(shop, shop.sheet.grain_at(shop.hand), absent: "An impurity")
   ui.label("Oldest survivor", style: heading)
   citizen_card(shop, shop.town.oldest(), absent: "Nobody")
+}
+
+table edge_name(side: Side) -> Str {
+  :north => "top"
+  :east  => "right"
+  :south => "bottom"
+  :west  => "left"
+}
+
+table advice(verdict: Verdict, wish: Wish) -> Str {
+  :accepted   | _                => "Ready! Press Enter to deliver it."
+  :too_hot    | _                => "Now make it all cold. Turn off the torch and furnace, and cool the hot spots."
+  :unfinished | :fine_edge(_, _) => "Hammer along the edge, and keep it gently warm."
+  :unfinished | :giant(_)        => "Torch a big grain's border, or hammer its rivals."
+}
+
+fn commission_card(game: App) {
+  (some(order), some(verdict)) = (game.commission(), game.verdict()) else {
+    ui.label("Master of the guild", style: heading)
+    return ui.text("Every commission has been delivered. The city is yours to play with.")
+  }
+
+  sheet = game.shop.sheet
+  ui.label("Commission {game.delivered + 1} of {order_book.size}", style: heading)
+  ui.label(order.piece, style: Style { bold: true })
+  for wish in order.wishes {
+    goal = if wish is :fine_edge(side, _) {
+      "Fine {edge_name(side)} edge"
+    } else {
+      "Largest crystal"
+    }
+
+    style = Style { color: if wish.is_granted(sheet) { :green } else { :usual } }
+    ui.label("{goal} {wish.progress(sheet)}/{wish.target()}%", style: style)
+    ui.progress_bar(min(wish.progress(sheet), wish.target()), wish.target(), style: style)
+  }
+
+  next_wish = order.wishes.first_where(wish => not wish.is_granted(sheet)) else order.wishes[0]
+  ui.text(advice(verdict, next_wish), style: Style { color: :cyan, bold: verdict is :accepted })
 }
 
 fn citizen_card(shop: Workshop, grain: GrainId?, absent: Str) {
@@ -132,6 +176,7 @@ fn name_tag(city: Town, id: GrainId) {
 
 table event_style(event: Event) -> Style {
   :born(_, _)    => Style { color: :green }
+  :delivered(_)  => Style { color: :cyan, bold: true }
   :lost(_, _, _) => Style {}
   :founded(_) or :became_oldest(_, _) or :left_alone(_) => Style { color: :yellow }
 }

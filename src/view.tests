@@ -58,6 +58,20 @@ test "a day passes each second, unless the game is paused" {
   expect player.game.shop.town.today == 3
 }
 
+test "a knife is delivered once its edge is fine and it has cooled" {
+  var player = Player {}
+  expect player.press("\r").contains("Commission 1 of 6")
+  _ = player.press("s".repeat(8) + "a".repeat(13) + "hdd".repeat(14))
+  player.wait(4)
+  expect player.press("\r").contains("Now make it all cold")
+  _ = player.press("ff")
+  player.wait(3)
+  expect player.press("").contains("Ready!")
+  screen = player.press("\r")
+  expect screen.contains("Commission 2 of 6")
+    and screen.contains("A knife for the cook is delivered")
+}
+
 test "any keys work on a terminal of any size" (columns: u8, rows: u8, choices: [u8; 12]) {
   var player = Player { session: ui.Session.new((columns, rows / 4)) }
   _ = player.press("")

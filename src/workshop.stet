@@ -79,6 +79,8 @@ pub fn Workshop.sprinkle(edit self) {
   @town.observe(before, @sheet)
 }
 
+pub fn Workshop.record_delivery(edit self, piece: Str) { @town.record_delivery(piece) }
+
 pub fn Workshop.step(edit self) {
   match @jet {
     :off => {}

@@ -39,6 +39,7 @@ fn check_chronicle(shop: Workshop) {
         oldest = id
       }
       :left_alone(id) => expect living.keys() == [id]
+      :delivered(_) => {}
     }
   }
 

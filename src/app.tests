@@ -1,0 +1,86 @@
+// These play the game with only the tools that a player has, to show that it can be won.
+import random
+import ./grid { Side, Spot }
+import ./growth
+import ./helpers { pass_days }
+import ./sheet { Sheet }
+import ./workshop { Furnace }
+
+fn App.set_furnace(edit self, setting: Furnace) {
+  while @shop.furnace != setting { @shop.turn_furnace() }
+}
+
+fn App.cool_and_deliver(edit self) {
+  @set_furnace(:off)
+  while not growth.is_cold(@shop.temperatures.hottest()) { @advance() }
+  @deliver()
+}
+
+fn App.hammer_edge(edit self, edge: Side) {
+  (back, forward): (Side, Side) = if edge.dx == 0 { (:west, :east) } else { (:north, :south) }
+  @shop.move_hand(edge, grid.width)
+  @shop.move_hand(back, grid.width)
+  for _ in 0..14 {
+    @shop.hammer()
+    @shop.move_hand(forward, 4)
+  }
+}
+
+fn App.refine(edit self, edges: [Side]) {
+  for edge in edges { @hammer_edge(edge) }
+  @set_furnace(:warm)
+  pass_days(edit @shop, 6)
+}
+
+// Hammers the largest grain's rivals in a hot furnace, so that it can absorb their pieces.
+fn App.grow_giant(edit self, percent: commissions.Percent) {
+  var rng = random.new(1)
+  @set_furnace(:hot)
+  for _ in 0..120 {
+    if commissions.Wish.giant(percent).is_granted(@shop.sheet) { return }
+    if rng.choice(just_beyond_the_giant(@shop.sheet)) is some(spot) {
+      @move_to(spot)
+      @shop.hammer()
+    }
+
+    pass_days(edit @shop, 2)
+  }
+}
+
+fn just_beyond_the_giant(sheet: Sheet) -> List<Spot> {
+  giant = sheet.areas.keys().max_by(id => sheet.area(id))
+  grid.spots().filter(spot => {
+    sheet.grain_at(spot) != giant
+      and grid.disc(spot, 3).all(near => sheet.grain_at(near) != giant)
+      and grid.disc(spot, 4).any(near => sheet.grain_at(near) == giant)
+  })
+}
+
+fn App.move_to(edit self, spot: Spot) {
+  @shop.move_hand(:north, grid.height)
+  @shop.move_hand(:west, grid.width)
+  @shop.move_hand(:south, grid.row(spot))
+  @shop.move_hand(:east, grid.column(spot))
+}
+
+test "every commission can be delivered from one sheet" {
+  set_time_limit(120s)
+  var game = App.new(each(1..4))
+  game.refine([:south])
+  game.cool_and_deliver()
+  game.grow_giant(45)
+  game.cool_and_deliver()
+  game.refine([:north, :south])
+  game.cool_and_deliver()
+  game.grow_giant(85)
+  game.cool_and_deliver()
+  game.refine([:east])
+  game.cool_and_deliver()
+  game.grow_giant(99)
+  game.cool_and_deliver()
+  expect game.delivered == 6 and game.commission() is none
+  expect game.shop.town.chronicle.count(entry => entry.event is :delivered(_)) == 6
+
+  game.deliver()
+  expect game.delivered == 6
+}
