@@ -1,5 +1,6 @@
 // The state of a game. This module knows nothing about the screen.
 import ./commissions { Commission, Verdict, order_book }
+import ./grid { Side }
 import ./workshop { Workshop }
 
 // At this pace, a day in the city lasts a second.
@@ -22,6 +23,11 @@ pub fn App.advance(edit self) {
 // These are none once every commission has been delivered.
 pub fn App.commission(self) -> Commission? { order_book.get(@delivered) }
 pub fn App.verdict(self) -> Verdict? { @commission()?.judge(@shop.sheet, @shop.temperatures) }
+
+pub fn App.edges_wanted(self) -> List<Side> {
+  order = @commission() else return []
+  order.wishes.filter_map(wish => if wish is :fine_edge(side, _) { some(side) } else { none })
+}
 
 pub fn App.deliver(edit self) {
   claim @delivered == old @delivered + Int((old self).verdict() == :accepted)

@@ -1,6 +1,6 @@
 // These play the game with only the tools that a player has, to show that it can be won.
 import random
-import ./grid { Side, Spot }
+import ./grid { Spot }
 import ./growth
 import ./helpers { pass_days }
 import ./sheet { Sheet }

@@ -2,10 +2,11 @@
 import colors
 import math { tau }
 import extra/tui { Frame, Style }
-import ./grid { Spot }
+import ./commissions
+import ./grid { Side, Spot }
 import ./heat { Degrees }
 import ./growth
-import ./sheet { GrainId }
+import ./sheet { GrainId, Sheet }
 import ./workshop { Workshop }
 
 // A color in Oklab, where an even mix looks even.
@@ -64,6 +65,13 @@ fn Scale.spot_at(self, x: Size, y: Size) -> Spot? {
   grid.spot_at(x * grid.width / @width, y * grid.height / @height)
 }
 
+// The cells that a character's upper and lower halves show.
+fn Scale.spots_behind(self, column: Size, row: Size) -> (Spot, Spot) {
+  upper = @spot_at(column, 2 * row) else panic("the character is in the picture")
+  lower = @spot_at(column, 2 * row + 1) else panic("the picture's height is even")
+  (upper, lower)
+}
+
 // The column and row of the character that shows the middle of a cell.
 fn Scale.place_of(self, spot: Spot) -> (Int, Int) {
   x = (2 * grid.column(spot) + 1) * @width / (2 * grid.width)
@@ -98,43 +106,95 @@ fn pixel(shop: Workshop, scale: Scale, x: Size, y: Size) -> Tint {
 }
 
 // What a character shows on a terminal that has too few colors to tell grains apart.
-fn plain_glyph(shop: Workshop, scale: Scale, column: Size, row: Size) -> Str {
-  upper = scale.spot_at(column, 2 * row) else panic("the character is in the picture")
-  lower = scale.spot_at(column, 2 * row + 1) else panic("the character is in the picture")
+fn plain_glyph(shop: Workshop, scale: Scale, column: Size, row: Size) -> Char {
+  (upper, lower) = scale.spots_behind(column, row)
   (some(upper_id), some(lower_id)) =
-    (shop.sheet.grain_at(upper), shop.sheet.grain_at(lower)) else return "●"
+    (shop.sheet.grain_at(upper), shop.sheet.grain_at(lower)) else return '●'
 
-  if is_rim_of_reach(shop, upper) { return "·" }
+  if is_rim_of_reach(shop, upper) { return 'o' }
   match (
     is_border(shop, scale, column, 2 * row, upper_id),
     is_border(shop, scale, column, 2 * row + 1, lower_id),
   ) {
-    (true, true) => "█"
-    (true, false) => "▀"
-    (false, true) => "▄"
+    (true, true) => '█'
+    (true, false) => '▀'
+    (false, true) => '▄'
     (false, false) => if shop.sheet.hammered[upper] or shop.sheet.hammered[lower] {
-      "x"
+      'x'
     } else {
-      " "
+      ' '
     }
   }
 }
 
-pub fn draw(edit frame: Frame, shop: Workshop, has_color: Bool) {
+// A stretch of one row of characters that lies wholly inside a grain.
+data Span { grain: GrainId, column: Int, row: Int, length: Int }
+
+fn spans(sheet: Sheet, scale: Scale) -> List<Span> {
+  var found = List<Span>()
+  for row in 0..scale.height / 2 {
+    var previous: GrainId? = none
+    for column in 0..scale.width {
+      (upper, lower) = scale.spots_behind(column, row)
+      owner = if sheet.cells[upper] == sheet.cells[lower] { sheet.grain_at(upper) } else { none }
+      if owner is some(grain) {
+        if owner != previous { found.push(Span { grain, column, row, length: 0 }) }
+        found[found.size - 1].length += 1
+      }
+
+      previous = owner
+    }
+  }
+
+  found
+}
+
+// Characters to write over the picture, by column and row.
+type Lettering = Map<(Int, Int), Char>
+
+// Writes each grain's name across it, on the middle one of the rows that have room.
+fn add_names(edit lettering: Lettering, shop: Workshop, scale: Scale) {
+  for grain, its_spans in spans(shop.sheet, scale).group_by(span => span.grain) {
+    name = shop.town.given_name(grain)
+    roomy = its_spans.filter(span => span.length >= name.size + 2)
+    chosen = roomy.get(roomy.size / 2) else continue
+    start = chosen.column + (chosen.length - name.size) / 2
+    for at, letter in name.char_list() { lettering[(start + at, chosen.row)] = letter }
+  }
+}
+
+// Dots the metal that's still too coarse, on the edges that a commission asks for.
+fn add_dots(edit lettering: Lettering, sheet: Sheet, scale: Scale, edges: [Side]) {
+  for spot in 0..grid.cell_count {
+    is_coarse = sheet.cells[spot] is :metal(_) and not commissions.is_fine(sheet, spot)
+    if is_coarse and edges.any(side => commissions.is_on_edge(spot, side)) {
+      lettering[scale.place_of(spot)] = '·'
+    }
+  }
+}
+
+pub fn draw(edit frame: Frame, shop: Workshop, edges: [Side], has_color: Bool) {
   scale = Scale.fitting(frame.columns, frame.rows)
-  hand = scale.place_of(shop.hand)
+  var lettering: Lettering = Map()
+  add_dots(edit lettering, shop.sheet, scale, edges)
+  add_names(edit lettering, shop, scale)
+  lettering[scale.place_of(shop.hand)] = '+'
+
   for row in 0..scale.height / 2 {
     for column in 0..scale.width {
-      mark: Str? = if (column, row) == hand { "+" } else { none }
+      letter = lettering.get((column, row))
       if not has_color {
-        frame.put(column, row, mark else plain_glyph(shop, scale, column, row), Style {})
+        frame.put(column, row, "{letter else plain_glyph(shop, scale, column, row)}", Style {})
         continue
       }
 
-      (upper, lower) =
-        (pixel(shop, scale, column, 2 * row), pixel(shop, scale, column, 2 * row + 1))
-      (ink, paper) = if mark is none { (upper, lower) } else { (soot, upper.mix(lower, 0.5)) }
-      frame.put(column, row, mark else "▀", Style { color: ink.color(), background: paper.color() })
+      upper = pixel(shop, scale, column, 2 * row)
+      lower = pixel(shop, scale, column, 2 * row + 1)
+      (ink, paper) = if letter is none { (upper, lower) } else { (soot, upper.mix(lower, 0.5)) }
+      frame.put(column, row, "{letter else '▀'}", Style {
+        color: ink.color(),
+        background: paper.color(),
+      })
     }
   }
 }

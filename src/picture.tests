@@ -1,6 +1,6 @@
-fn drawn(shop: Workshop, size: (Int, Int), has_color: Bool) -> Text {
+fn drawn(shop: Workshop, size: (Int, Int), has_color: Bool, edges: [Side] = []) -> Text {
   var frame = Frame.new(size)
-  draw(edit frame, shop, has_color)
+  draw(edit frame, shop, edges, has_color)
   frame.text()
 }
 
@@ -34,4 +34,17 @@ test "the torch makes metal brighter, and water makes it bluer" {
   tint = grain_tint(each(0..8))
   expect tint.at_temperature(1200).lightness > tint.at_temperature(400).lightness
   expect tint.at_temperature(20).b < tint.at_temperature(400).b
+}
+
+test "every large grain wears its name" {
+  shop = Workshop.new(1)
+  picture = drawn(shop, (104, 36), each(true, false))
+  for id, area in shop.sheet.areas {
+    if area >= 30 { expect picture.contains(shop.town.given_name(id)) }
+  }
+}
+
+test "only the edge that's wanted is dotted" {
+  rows = drawn(Workshop.new(1), (52, 18), true, [:south]).lines()
+  for at, row in rows { expect row.contains("·") == (at >= 16) }
 }

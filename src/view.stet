@@ -97,7 +97,7 @@ fn bench(game: App, has_color: Bool) {
       ui.canvas(
         width: :fixed(width),
         height: :fixed(height),
-        (edit frame) => picture.draw(edit frame, game.shop, has_color),
+        (edit frame) => picture.draw(edit frame, game.shop, game.edges_wanted(), has_color),
       )
       ui.column(width: :fill, () => sidebar(game))
     })
