@@ -1,4 +1,4 @@
-// The state of a game. This module knows nothing about the screen.
+// The state of a game. This module neither draws nor reads keys.
 import ./commissions { Commission, Verdict, order_book }
 import ./grid { Side }
 import ./workshop { Workshop }
@@ -7,14 +7,25 @@ import ./workshop { Workshop }
 pub const tick = 100ms
 const steps_per_tick = workshop.steps_per_day / 10
 
+pub table Page | next: Page {
+  sheet        | :chronicle
+  chronicle    | :census
+  census       | :sheet
+  help         | :sheet
+}
+
 pub type App {
   pub shop: Workshop,
+  pub page: Page = :sheet,
   pub is_paused: Bool = false,
   // The number of commissions that have been accepted.
   pub readonly delivered: Size = 0,
 }
 
 pub fn App.new(seed: Int) -> App { App { shop: Workshop.new(seed) } }
+
+// Time stands still while the sheet is out of sight, so that a forgotten torch can't spoil it.
+pub fn App.is_running(self) -> Bool { @page is :sheet and not @is_paused }
 
 pub fn App.advance(edit self) {
   for _ in 0..steps_per_tick { @shop.step() }

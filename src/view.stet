@@ -1,4 +1,6 @@
 // What the screen shows, and what each key does.
+part pages
+
 import extra/term_ui as ui
 import extra/tui { Key, Run, Style }
 import ./app { App }
@@ -29,14 +31,34 @@ table movement_keys(side: Side) -> (Key, Key) {
 // This runs again after every key or timer, so the state may change only inside a handler.
 pub fn show(edit game: App, has_color: Bool) {
   title_bar(game.shop)
-  bench(game, has_color)
-  key_bar(game)
+  match game.page {
+    :sheet => sheet_page(game, has_color)
+    :chronicle => chronicle_page(game.shop.town)
+    :census => census_page(game.shop)
+    :help => help_page()
+  }
 
+  if game.page is :sheet {
+    sheet_key_bar(game)
+    handle_sheet_keys(edit game)
+  } else {
+    reading_key_bar(game.page)
+  }
+
+  if ui.is_pressed(:tab) { game.page = game.page.next }
+  if ui.is_pressed(:escape) { game.page = :sheet }
+  if ui.is_pressed(:char('?')) {
+    game.page = if game.page is :help { :sheet } else { :help }
+  }
+
+  if ui.is_pressed(:char('q')) { ui.quit() }
+  if game.is_running() and ui.every("tick", app.tick) { game.advance() }
+}
+
+fn handle_sheet_keys(edit game: App) {
   handle_tool_keys(edit game.shop)
   if ui.is_pressed(:enter) { game.deliver() }
   if ui.is_pressed(:char('p')) { game.is_paused = not game.is_paused }
-  if ui.is_pressed(:char('q')) { ui.quit() }
-  if not game.is_paused and ui.every("tick", app.tick) { game.advance() }
 }
 
 fn handle_tool_keys(edit shop: Workshop) {
@@ -53,7 +75,7 @@ fn handle_tool_keys(edit shop: Workshop) {
   if ui.is_pressed(:char('r')) { shop.change_reach() }
 }
 
-fn key_bar(game: App) {
+fn sheet_key_bar(game: App) {
   shop = game.shop
   ui.row(gap: 2, () => {
     key_hint("arrows", "move")
@@ -66,7 +88,19 @@ fn key_bar(game: App) {
   })
 
   ui.row(gap: 2, () => {
+    key_hint("enter", "deliver")
     key_hint("p", "pause", is_on: game.is_paused)
+    key_hint("tab", game.page.next.name)
+    key_hint("?", "help")
+    key_hint("q", "quit")
+  })
+}
+
+fn reading_key_bar(page: app.Page) {
+  ui.row(gap: 2, () => {
+    key_hint("arrows", "scroll")
+    key_hint("tab", page.next.name)
+    key_hint("esc", "back")
     key_hint("q", "quit")
   })
 }
@@ -89,7 +123,7 @@ fn title_bar(shop: Workshop) {
 }
 
 // The sheet, with a sidebar beside it and the latest news below.
-fn bench(game: App, has_color: Bool) {
+fn sheet_page(game: App, has_color: Bool) {
   ui.with_size((columns, rows) => {
     (width, height) =
       picture.size_within(max(columns - sidebar_width - 1, 0), max(rows - news_rows, 0))

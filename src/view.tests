@@ -72,6 +72,34 @@ test "a knife is delivered once its edge is fine and it has cooled" {
     and screen.contains("A knife for the cook is delivered")
 }
 
+test "Tab turns the pages, and Esc goes back to the sheet" {
+  expect screen_after("\t").contains("The town chronicle")
+  expect screen_after("\t\t").contains("The census")
+  expect screen_after("?").contains("warm it briefly and cool it")
+  expect screen_after(each("\t\t\t", "\t\x1b", "??")) == screen_after("")
+}
+
+test "the census begins with the largest citizen" {
+  shop = App.new(1).shop
+  largest = shop.sheet.areas.values().max() else panic("there are founders")
+  expect screen_after("\t\t").lines()[2].contains(" {largest} cells")
+}
+
+test "the chronicle scrolls back to the founding" {
+  var player = Player {}
+  _ = player.press("rhaaaaaaaah")
+  player.wait(5)
+  expect not player.press("\t").contains("48 founders")
+  expect player.press("\x1b[H").contains("48 founders")
+}
+
+test "nothing happens to the sheet while the player reads" {
+  var player = Player {}
+  _ = player.press(each("\t", "\t\t", "?") + "hit")
+  player.wait(2)
+  expect player.press("\x1b") == screen_after("")
+}
+
 test "any keys work on a terminal of any size" (columns: u8, rows: u8, choices: [u8; 12]) {
   var player = Player { session: ui.Session.new((columns, rows / 4)) }
   _ = player.press("")
