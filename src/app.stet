@@ -1,4 +1,5 @@
 // The state of a game. This module neither draws nor reads keys.
+import random { Rng }
 import ./commissions { Commission, Verdict, order_book }
 import ./grid { Side }
 import ./workshop { Workshop }
@@ -18,14 +19,28 @@ pub type App {
   pub shop: Workshop,
   pub page: Page = :sheet,
   pub is_paused: Bool = false,
+  pub is_asking_to_melt: Bool = false,
   // The number of commissions that have been accepted.
   pub readonly delivered: Size = 0,
+  // Gives each sheet its seed.
+  seeds: Rng,
 }
 
-pub fn App.new(seed: Int) -> App { App { shop: Workshop.new(seed) } }
+pub fn App.new(seed: Int) -> App {
+  var seeds = random.new(seed)
+  App { shop: Workshop.new(seeds.next()), seeds }
+}
+
+// Starts a new city on a fresh sheet. What has been delivered stays delivered.
+pub fn App.melt_down(edit self) {
+  @shop = Workshop.new(@seeds.next())
+  @is_asking_to_melt = false
+}
 
 // Time stands still while the sheet is out of sight, so that a forgotten torch can't spoil it.
-pub fn App.is_running(self) -> Bool { @page is :sheet and not @is_paused }
+pub fn App.is_running(self) -> Bool {
+  @page is :sheet and not @is_paused and not @is_asking_to_melt
+}
 
 pub fn App.advance(edit self) {
   for _ in 0..steps_per_tick { @shop.step() }

@@ -52,6 +52,7 @@ pub fn show(edit game: App, has_color: Bool) {
   }
 
   if ui.is_pressed(:char('q')) { ui.quit() }
+  if game.is_asking_to_melt { melt_dialog(edit game) }
   if game.is_running() and ui.every("tick", app.tick) { game.advance() }
 }
 
@@ -59,6 +60,23 @@ fn handle_sheet_keys(edit game: App) {
   handle_tool_keys(edit game.shop)
   if ui.is_pressed(:enter) { game.deliver() }
   if ui.is_pressed(:char('p')) { game.is_paused = not game.is_paused }
+  if ui.is_pressed(:char('n')) { game.is_asking_to_melt = true }
+}
+
+fn melt_dialog(edit game: App) {
+  ui.dialog("melt", "Melt the city down?", gap: 1, () => {
+    ui.text(
+      "Its citizens and its chronicle will be lost. Your commissions carry on with a fresh sheet."
+    )
+    ui.row(gap: 2, () => {
+      key_hint("y", "melt it")
+      key_hint("n", "keep it")
+    })
+
+    if ui.is_pressed(:char('y')) { game.melt_down() }
+    if ui.is_pressed(:char('n')) or ui.is_pressed(:escape) { game.is_asking_to_melt = false }
+    if ui.is_pressed(:char('q')) { ui.quit() }
+  })
 }
 
 fn handle_tool_keys(edit shop: Workshop) {
@@ -91,6 +109,7 @@ fn sheet_key_bar(game: App) {
     key_hint("enter", "deliver")
     key_hint("p", "pause", is_on: game.is_paused)
     key_hint("tab", game.page.next.name)
+    key_hint("n", "new sheet")
     key_hint("?", "help")
     key_hint("q", "quit")
   })

@@ -70,6 +70,7 @@ test "a knife is delivered once its edge is fine and it has cooled" {
   screen = player.press("\r")
   expect screen.contains("Commission 2 of 6")
     and screen.contains("A knife for the cook is delivered")
+  expect player.press("ny").contains("Commission 2 of 6")
 }
 
 test "Tab turns the pages, and Esc goes back to the sheet" {
@@ -98,6 +99,12 @@ test "nothing happens to the sheet while the player reads" {
   _ = player.press(each("\t", "\t\t", "?") + "hit")
   player.wait(2)
   expect player.press("\x1b") == screen_after("")
+}
+
+test "a city is melted down only if the player agrees" {
+  expect screen_after("in").contains("Melt the city down?")
+  expect screen_after(each("inn", "in\x1b", "iy")) == screen_after("i")
+  expect screen_after("iny").contains(" 0 impurities") and screen_after("iny") != screen_after("")
 }
 
 test "any keys work on a terminal of any size" (columns: u8, rows: u8, choices: [u8; 12]) {
