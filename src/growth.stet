@@ -58,7 +58,7 @@ fn added_length(sheet: Sheet, spot: Spot, from: GrainId, to: GrainId) -> Int {
 }
 
 // A cell is as it was, or else it's warm metal that has joined a grain which was beside it.
-spec fn stayed_or_joined(before: Sheet, after: Sheet, temperatures: Heat, spot: Spot) -> Bool {
+pub spec fn stayed_or_joined(before: Sheet, after: Sheet, temperatures: Heat, spot: Spot) -> Bool {
   after.cells[spot] == before.cells[spot]
     or (temperatures.at(spot) >= waking_point
       and before.cells[spot] is :metal(_)
@@ -70,9 +70,8 @@ spec fn stayed_or_joined(before: Sheet, after: Sheet, temperatures: Heat, spot: 
 
 // Offers random cells the chance to join a neighbor, about once each.
 pub fn shift_borders(edit sheet: Sheet, temperatures: Heat, edit rng: Rng) {
-  // **No grain jumps.**
   claim every spot in 0..cell_count { stayed_or_joined(old sheet, sheet, temperatures, spot) }
-  claim sheet.hammered == old sheet.hammered
+  claim sheet.hammered == old sheet.hammered and sheet.next_id == old sheet.next_id
 
   before = copy sheet.cells
   for _ in 0..cell_count {
@@ -96,7 +95,12 @@ pub fn shift_borders(edit sheet: Sheet, temperatures: Heat, edit rng: Rng) {
 }
 
 // A cell is as it was, or else it was warm, hammered metal and now belongs to a grain that's new.
-spec fn stayed_or_was_born(before: Sheet, after: Sheet, temperatures: Heat, spot: Spot) -> Bool {
+pub spec fn stayed_or_was_born(
+  before: Sheet,
+  after: Sheet,
+  temperatures: Heat,
+  spot: Spot,
+) -> Bool {
   after.cells[spot] == before.cells[spot]
     or (temperatures.at(spot) >= waking_point
       and before.hammered[spot]

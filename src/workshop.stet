@@ -66,10 +66,16 @@ pub fn Workshop.turn_furnace(edit self) { @furnace = @furnace.next }
 pub fn Workshop.change_reach(edit self) { @reach = @reach.next }
 
 pub fn Workshop.hammer(edit self) {
+  claim @sheet.cells == old @sheet.cells
+
   for spot in @within_reach() { @sheet.hammer(spot) }
 }
 
 pub fn Workshop.sprinkle(edit self) {
+  claim every spot in 0..grid.cell_count {
+    @sheet.cells[spot] == (old @sheet).cells[spot] or @sheet.cells[spot] is :impurity
+  }
+
   before = copy @sheet
   spots = @within_reach()
   for spot in @rng.sample(spots, (spots.size * pinch_percent).ceil_div(100)) {
@@ -82,6 +88,23 @@ pub fn Workshop.sprinkle(edit self) {
 pub fn Workshop.record_delivery(edit self, piece: Str) { @town.record_delivery(piece) }
 
 pub fn Workshop.step(edit self) {
+  // **No grain jumps.**
+  claim every spot in 0..grid.cell_count {
+    growth.stayed_or_joined(old @sheet, @sheet, @temperatures, spot)
+      or growth.stayed_or_was_born(old @sheet, @sheet, @temperatures, spot)
+  }
+
+  // Impurities never move, vanish or appear by themselves.
+  claim every spot in 0..grid.cell_count {
+    (@sheet.cells[spot] is :impurity) == ((old @sheet).cells[spot] is :impurity)
+  }
+
+  // Nobody who is lost comes back.
+  claim @sheet.next_id >= old @sheet.next_id
+  claim every spot in 0..grid.cell_count {
+    if @sheet.cells[spot] is :metal(id) { (old @sheet).areas.has(id) or id >= old @sheet.next_id }
+  }
+
   match @jet {
     :off => {}
     :torch => @temperatures.expose(@within_reach(), heat.flame, torch_power)
