@@ -17,3 +17,17 @@
 5. **The chronicle is true.** Each birth and each loss is recorded once, nobody who is lost comes
    back, and nobody alive is older than the oldest survivor.
 6. **Commissions are fair.** Work is accepted exactly when it's what was asked for.
+
+## Other rules
+- The sheet is 52 by 36 cells on any terminal, and is scaled to fit. Its edges don't wrap around.
+- Cells are neighbors if they share a side. Shared corners count only toward a border's length.
+- Grains that are born on the same day, such as the 48 founders, rank in age by their order of birth.
+- A grain that's cut in two is still one citizen, with one area.
+- A newborn has 5 to 9 cells. Smaller scraps of hammered metal heal without a birth.
+- Hammer marks stay on a cell, whichever grain it joins, until warmth heals them.
+- An impurity replaces a cell of metal, so impurities can bury a grain. They count against a
+  commission's percentage, and too many can put one out of reach until the sheet is melted down.
+- Delivering leaves the sheet and its city as they are. After the last commission, play goes on.
+- A new sheet has a new chronicle, and keeps the player's place in the commissions.
+- A day lasts a second. Time stops while the game is paused, or a page or a question is open.
+- The hand, the hammer and the sprinkler work while the game is paused.
