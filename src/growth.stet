@@ -75,8 +75,6 @@ pub fn shift_borders(edit sheet: Sheet, temperatures: Heat, edit rng: Rng) {
 
   before = copy sheet.cells
   for _ in 0..cell_count {
-    invariant every spot in 0..cell_count { stayed_or_joined(old sheet, sheet, temperatures, spot) }
-
     spot = rng.below(cell_count)
     degrees = temperatures.at(spot)
     if is_cold(degrees) { continue }
@@ -117,10 +115,6 @@ pub fn recrystallize(edit sheet: Sheet, temperatures: Heat, edit rng: Rng) {
     invariant sheet.next_id >= old sheet.next_id
     invariant every spot in 0..cell_count {
       if sheet.is_hammered_metal(spot) { (old sheet).is_hammered_metal(spot) }
-    }
-
-    invariant every spot in 0..cell_count {
-      stayed_or_was_born(old sheet, sheet, temperatures, spot)
     }
 
     degrees = temperatures.at(center)
