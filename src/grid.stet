@@ -42,11 +42,33 @@ pub fn distance_squared(a: Spot, b: Spot) -> Int {
   dx * dx + dy * dy
 }
 
+// The middle of the cell is inside a circle that's this many cells across.
+pub spec fn is_in_circle(spot: Spot, center: Spot, diameter: Int) -> Bool {
+  (dx, dy) = (spot % width - center % width, spot / width - center / width)
+  4 * (dx * dx + dy * dy) < diameter * diameter
+}
+
 // The spots within `radius` and a half of the center. The half makes small discs look round.
 pub fn disc(center: Spot, radius: Size) -> List<Spot> {
+  claim every spot: Spot {
+    result.has(spot) == is_in_circle(spot, center, 2 * radius + 1)
+  }
+
   var inside = List<Spot>()
-  for dy in -radius..=radius {
-    for dx in -radius..=radius {
+  for dy in -radius..radius + 1 {
+    invariant every spot: Spot {
+      inside.has(spot)
+        == (is_in_circle(spot, center, 2 * radius + 1) and row(spot) - row(center) < dy)
+    }
+
+    for dx in -radius..radius + 1 {
+      invariant every spot: Spot {
+        inside.has(spot)
+          == (is_in_circle(spot, center, 2 * radius + 1)
+            and (row(spot) - row(center) < dy
+              or (row(spot) - row(center) == dy and column(spot) - column(center) < dx)))
+      }
+
       if dx * dx + dy * dy <= radius * (radius + 1) and offset(center, dx, dy) is some(spot) {
         inside.push(spot)
       }

@@ -107,9 +107,22 @@ pub spec fn stayed_or_was_born(
       and id >= before.next_id)
 }
 
+// A cell's hammer mark, or its lack of one, is as it was, unless warmth has healed it.
+pub spec fn kept_mark_or_healed(
+  before: Sheet,
+  after: Sheet,
+  temperatures: Heat,
+  spot: Spot,
+) -> Bool {
+  after.hammered[spot] == before.hammered[spot]
+    or (temperatures.at(spot) >= waking_point and not after.hammered[spot])
+}
+
 // Lets warm, hammered metal heal. Where there's enough of it together, it heals as a fresh grain.
 pub fn recrystallize(edit sheet: Sheet, temperatures: Heat, edit rng: Rng) {
   claim every spot in 0..cell_count { stayed_or_was_born(old sheet, sheet, temperatures, spot) }
+  claim every spot in 0..cell_count { kept_mark_or_healed(old sheet, sheet, temperatures, spot) }
+  claim sheet.next_id >= old sheet.next_id
 
   for center in 0..cell_count {
     invariant sheet.next_id >= old sheet.next_id

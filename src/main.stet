@@ -7,7 +7,13 @@ import screen_io { ScreenIo }
 import terminal
 import extra/term_ui as ui
 import ./app { App }
+import ./sheet
 import ./view
+import ./workshop
+
+// Nothing marks metal but the workshop's hammer, and nothing swings that but the player's keys.
+claim never uses sheet.Sheet.hammer except [workshop.Workshop.hammer]
+claim never uses workshop.Workshop.hammer except [view.handle_tool_keys]
 
 // Heat, cool and hammer a city of crystal grains.
 data Options is cli.Cli {

@@ -49,6 +49,20 @@ test "each tool has its key" {
   expect player.press("c").contains("°C, cold") and player.game.shop.jet is :off
 }
 
+test "only h hammers, and only i sprinkles" {
+  var start = Player {}
+  _ = start.press(each("", "t", "p"))
+  for event in start.session.active_events() {
+    var player = copy start
+    player.session.send_event(event)
+    player.session.advance(100ms)
+    _ = player.press("")
+    sheet = player.game.shop.sheet
+    expect sheet.hammered.has(true) == (event is :key(:char('h'), _))
+    expect (sheet.impurities > 0) == (event is :key(:char('i'), _))
+  }
+}
+
 test "a day passes each second, unless the game is paused" {
   var player = Player {}
   player.wait(2)

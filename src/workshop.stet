@@ -43,15 +43,41 @@ pub type Workshop {
   steps_today: Size = 0,
   rng: Rng,
 }
+  // Only the hammer marks metal.
+  claim every method except [hammer] {
+    every spot in 0..grid.cell_count {
+      if @sheet.hammered[spot] { (old @sheet).hammered[spot] }
+    }
+  }
+  // Only time heals a mark, or gives a cell to a grain.
+  claim every method except [hammer, step] { @sheet.hammered == old @sheet.hammered }
+  claim every method except [sprinkle, step] { @sheet.cells == old @sheet.cells }
+
+// The tools cover a circle around the hand. Its sizes are stated apart from Reach, to check it.
+spec fn Workshop.reaches(self, spot: Spot) -> Bool {
+  diameter = match @reach {
+    :narrow => 5
+    :medium => 9
+    :wide => 15
+  }
+
+  grid.is_in_circle(spot, @hand, diameter)
+}
 
 pub fn Workshop.new(seed: i128) -> Workshop {
+  claim not result.sheet.hammered.has(true)
+
   var rng = random.new(seed)
   sheet = Sheet.cast(founder_count, edit rng)
   town = Town.new(sheet, first_name: rng.below(1000))
   Workshop { sheet, temperatures: Heat.new(Furnace.warm.degrees), town, rng }
 }
 
-pub fn Workshop.within_reach(self) -> List<Spot> { grid.disc(@hand, @reach.radius) }
+pub fn Workshop.within_reach(self) -> List<Spot> {
+  claim every spot: Spot { result.has(spot) == @reaches(spot) }
+
+  grid.disc(@hand, @reach.radius)
+}
 
 // The hand stops at the sheet's edge.
 pub fn Workshop.move_hand(edit self, side: Side, cells: Size) {
@@ -66,14 +92,24 @@ pub fn Workshop.turn_furnace(edit self) { @furnace = @furnace.next }
 pub fn Workshop.change_reach(edit self) { @reach = @reach.next }
 
 pub fn Workshop.hammer(edit self) {
-  claim @sheet.cells == old @sheet.cells
+  claim every spot in 0..grid.cell_count {
+    @sheet.hammered[spot] == ((old @sheet).hammered[spot] or (old self).reaches(spot))
+  }
 
-  for spot in @within_reach() { @sheet.hammer(spot) }
+  spots = @within_reach()
+  for done, spot in spots {
+    invariant every other in 0..grid.cell_count {
+      @sheet.hammered[other] == ((old @sheet).hammered[other] or spots[..done].has(other))
+    }
+
+    @sheet.hammer(spot)
+  }
 }
 
 pub fn Workshop.sprinkle(edit self) {
   claim every spot in 0..grid.cell_count {
-    @sheet.cells[spot] == (old @sheet).cells[spot] or @sheet.cells[spot] is :impurity
+    @sheet.cells[spot] == (old @sheet).cells[spot]
+      or (@sheet.cells[spot] is :impurity and (old self).reaches(spot))
   }
 
   before = copy @sheet
@@ -92,6 +128,11 @@ pub fn Workshop.step(edit self) {
   claim every spot in 0..grid.cell_count {
     growth.stayed_or_joined(old @sheet, @sheet, @temperatures, spot)
       or growth.stayed_or_was_born(old @sheet, @sheet, @temperatures, spot)
+  }
+
+  // A mark stays until warmth heals it.
+  claim every spot in 0..grid.cell_count {
+    growth.kept_mark_or_healed(old @sheet, @sheet, @temperatures, spot)
   }
 
   // Impurities never move, vanish or appear by themselves.

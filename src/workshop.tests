@@ -1,4 +1,4 @@
-import ./helpers { pass_days }
+import ./helpers { pass_days, spots_where }
 
 type Distance = Int where 0 <= it <= 60
 type Action = move(Side, Distance) | jet(Jet) | furnace | reach | hammer | sprinkle
@@ -113,4 +113,26 @@ test "a pinch of impurities lands within reach" {
   shop.sprinkle()
   expect shop.sheet.impurities == 4
   expect shop.within_reach().count(spot => shop.sheet.cells[spot] is :impurity) == 4
+}
+
+test "the hammer marks a circle, which the sheet's corner cuts off" {
+  (presses, whole, in_corner) = each((0, 69, 22), (1, 177, 52), (2, 21, 8), (3, 69, 22))
+  var shop = Workshop.new(1)
+  for _ in 0..presses { shop.change_reach() }
+  shop.hammer()
+  expect spots_where(spot => shop.sheet.hammered[spot]).size == whole
+
+  shop.move_hand(:north, 99)
+  shop.move_hand(:east, 99)
+  shop.hammer()
+  expect spots_where(spot => shop.sheet.hammered[spot]).size == whole + in_corner
+}
+
+test "nobody is born without the hammer, however hot it gets" {
+  var shop = Workshop.new(1)
+  shop.turn_furnace()
+  shop.toggle_jet(:torch)
+  shop.sprinkle()
+  pass_days(edit shop, 3)
+  expect shop.sheet.next_id == 48 and not shop.sheet.hammered.has(true)
 }
