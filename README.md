@@ -23,6 +23,18 @@ It's meant for a terminal of at least 80 by 24 with 256 colors. With fewer color
 | Tab | Read the chronicle and the census |
 | `p`, `n`, `?`, `q` | Pause, start a new sheet, get help, quit |
 
+An edge is the four rows or columns along one side, and a cell there is fine if its grain has at most
+20 cells. The patrons come in this order, and each asks for at least this much:
+
+| Piece | Fine edges | One crystal |
+|-|-|-|
+| Knife | 60% of the bottom | |
+| Gem | | 40% of the sheet |
+| Sword | 70% of the top, and 70% of the bottom | |
+| Turbine | | 75% |
+| Chisel | 75% of the right | 70% |
+| Mirror | | 97% |
+
 For the first commission, hammer along the dotted bottom edge. When the bar turns green, press `f`
 twice to turn the furnace off, and press Enter once the sheet has cooled.
 

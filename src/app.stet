@@ -25,6 +25,7 @@ pub type App {
   // Gives each sheet its seed.
   seeds: Rng,
 }
+  claim every method except [deliver] { @delivered == old @delivered }
 
 pub fn App.new(seed: Int) -> App {
   var seeds = random.new(seed)
@@ -48,15 +49,26 @@ pub fn App.advance(edit self) {
 
 // These are none once every commission has been delivered.
 pub fn App.commission(self) -> Commission? { order_book.get(@delivered) }
-pub fn App.verdict(self) -> Verdict? { @commission()?.judge(@shop.sheet, @shop.temperatures) }
+
+pub fn App.verdict(self) -> Verdict? {
+  claim (result == :accepted) == @is_ready_to_deliver()
+
+  @commission()?.judge(@shop.sheet, @shop.temperatures)
+}
 
 pub fn App.edges_wanted(self) -> List<Side> {
   order = @commission() else return []
   order.wishes.filter_map(wish => if wish is :fine_edge(side, _) { some(side) } else { none })
 }
 
+spec fn App.is_ready_to_deliver(self) -> Bool {
+  @delivered < order_book.size
+    and order_book[@delivered].is_fulfilled(@shop.sheet, @shop.temperatures)
+}
+
 pub fn App.deliver(edit self) {
-  claim @delivered == old @delivered + Int((old self).verdict() == :accepted)
+  claim @delivered == old @delivered + Int((old self).is_ready_to_deliver())
+  claim identical(@shop.sheet, old @shop.sheet)
 
   if @commission() is some(order) and @verdict() == :accepted {
     @shop.record_delivery(order.piece)

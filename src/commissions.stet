@@ -30,7 +30,52 @@ pub const order_book: List<Commission> = [
   Commission { piece: "A mirror for the stargazer", wishes: [:giant(97)] },
 ]
 
+// The spec functions say what a patron means. They have their own numbers and count the cells
+// themselves, so that a slip in a constant or a helper can't change them too.
+spec fn lies_along(spot: Spot, side: Side) -> Bool {
+  match side {
+    :north => spot / 52 is 0..=3
+    :east => spot % 52 is 48..=51
+    :south => spot / 52 is 32..=35
+    :west => spot % 52 is 0..=3
+  }
+}
+
+spec fn edge_size(side: Side) -> Int {
+  claim result > 0
+
+  prove lies_along(range_list(0, cell_count)[0], side)
+    or lies_along(range_list(0, cell_count)[cell_count - 1], side)
+
+  range_list(0, cell_count).count(spot => lies_along(spot, side))
+}
+
+spec fn cells_of(sheet: Sheet, id: GrainId) -> Int { sheet.cells.count(cell => cell == :metal(id)) }
+
+spec fn is_in_small_grain(sheet: Sheet, spot: Spot) -> Bool {
+  sheet.cells[spot] is :metal(id) and cells_of(sheet, id) <= 20
+}
+
+spec fn fine_cells(sheet: Sheet, side: Side) -> Int {
+  range_list(0, cell_count).count(spot => lies_along(spot, side) and is_in_small_grain(sheet, spot))
+}
+
+spec fn Wish.is_met(self, sheet: Sheet) -> Bool {
+  match self {
+    :fine_edge(side, percent) => 100 * fine_cells(sheet, side) >= percent * edge_size(side)
+    :giant(percent) => any id: GrainId { 100 * cells_of(sheet, id) >= percent * 52 * 36 }
+  }
+}
+
+// Every wish is met, and nobody is handed metal that's still changing.
+pub spec fn Commission.is_fulfilled(self, sheet: Sheet, temperatures: Heat) -> Bool {
+  (every wish in @wishes { wish.is_met(sheet) })
+    and every spot in 0..cell_count { temperatures.at(spot) < 300 }
+}
+
 pub fn is_on_edge(spot: Spot, side: Side) -> Bool {
+  claim result == lies_along(spot, side)
+
   match side {
     :north => grid.row(spot) < edge_depth
     :east => grid.column(spot) >= grid.width - edge_depth
@@ -41,6 +86,8 @@ pub fn is_on_edge(spot: Spot, side: Side) -> Bool {
 
 // An impurity isn't fine metal, so an edge can't be sharpened by burying it.
 pub fn is_fine(sheet: Sheet, spot: Spot) -> Bool {
+  claim result == is_in_small_grain(sheet, spot)
+
   sheet.grain_at(spot) is some(id) and sheet.area(id) <= fine_area
 }
 
@@ -52,9 +99,18 @@ pub fn Wish.target(self) -> Percent {
 
 // A percentage to compare with the target. It's rounded down, so it never flatters the work.
 pub fn Wish.progress(self, sheet: Sheet) -> Int {
+  claim if self is :fine_edge(side, _) { result == 100 * fine_cells(sheet, side) / edge_size(side) }
+  claim if self is :giant(_) {
+    (any id: GrainId { result == 100 * cells_of(sheet, id) / cell_count })
+      and every id: GrainId { result >= 100 * cells_of(sheet, id) / cell_count }
+  }
+
   match self {
     :fine_edge(side, _) => {
       edge = grid.spots().filter(spot => is_on_edge(spot, side))
+      prove grid.spots() == range_list(0, cell_count)
+      prove edge.size == edge_size(side)
+      prove edge.count(spot => is_fine(sheet, spot)) == fine_cells(sheet, side)
       100 * edge.count(spot => is_fine(sheet, spot)) / edge.size
     }
     :giant(_) => 100 * (sheet.areas.values().max() else 0) / cell_count
@@ -62,11 +118,7 @@ pub fn Wish.progress(self, sheet: Sheet) -> Int {
 }
 
 pub fn Wish.is_granted(self, sheet: Sheet) -> Bool {
-  claim if self is :giant(percent) {
-    result == any id: GrainId {
-      100 * sheet.cells.count(cell => cell == :metal(id)) >= percent * cell_count
-    }
-  }
+  claim result == @is_met(sheet)
 
   @progress(sheet) >= @target()
 }
@@ -74,10 +126,9 @@ pub fn Wish.is_granted(self, sheet: Sheet) -> Bool {
 pub type Verdict = unfinished | too_hot | accepted
 
 pub fn Commission.judge(self, sheet: Sheet, temperatures: Heat) -> Verdict {
-  // **Commissions are fair,** and nobody is handed metal that's still changing.
-  claim (result is :accepted)
-    == ((every wish in @wishes { wish.is_granted(sheet) })
-      and every spot in 0..cell_count { temperatures.at(spot) < growth.waking_point })
+  // **Commissions are fair.**
+  claim (result is :accepted) == @is_fulfilled(sheet, temperatures)
+  claim (result is :unfinished) == any wish in @wishes { not wish.is_met(sheet) }
 
   if not @wishes.all(wish => wish.is_granted(sheet)) { return :unfinished }
   if growth.is_cold(temperatures.hottest()) { :accepted } else { :too_hot }

@@ -49,3 +49,52 @@ test "nobody accepts a sheet that's unworked, or all impurities" {
   for spot in 0..cell_count { sheet.add_impurity(spot) }
   expect order_book.all(order => order.judge(sheet, Heat.new(20)) is :unfinished)
 }
+
+// Grain 0 has the last `area` cells, and impurities have the rest.
+fn with_giant(area: Size) -> Sheet {
+  var sheet = Sheet.single_crystal()
+  for spot in 0..cell_count - area { sheet.add_impurity(spot) }
+  sheet
+}
+
+// Makes a grain of each of these cells.
+fn shattered(take sheet: Sheet, spots: [Spot]) -> Sheet {
+  for spot in spots { plant_grain(edit sheet, [spot]) }
+  sheet
+}
+
+fn top(count: Size) -> List<Spot> { spots_where(spot => spot < count) }
+fn bottom(count: Size) -> List<Spot> { spots_where(spot => spot >= cell_count - count) }
+fn right(count: Size) -> List<Spot> { spots_where(spot => spot % 52 >= 48).last_items(count) }
+
+fn accepts(piece: Str, sheet: Sheet) -> Bool {
+  order = order_book.first_where(each => each.piece.contains(piece)) else panic("it's in the book")
+  order.judge(sheet, Heat.new(20)) is :accepted
+}
+
+expect order_book.filter_map(order => order.piece.words().get(1))
+  == ["knife", "gem", "sword", "turbine", "chisel", "mirror"]
+
+// Each of these takes the least work that README.md asks for, and refuses one cell less.
+test "the gem, the turbine and the mirror need 40%, 75% and 97% of the sheet" {
+  (piece, least) = each(("gem", 749), ("turbine", 1404), ("mirror", 1816))
+  expect accepts(piece, with_giant(least))
+  expect not accepts(piece, with_giant(least - 1))
+}
+
+test "the knife needs 60% of the bottom edge" {
+  expect accepts("knife", shattered(Sheet.single_crystal(), bottom(125)))
+  expect not accepts("knife", shattered(Sheet.single_crystal(), bottom(124)))
+}
+
+test "the sword needs 70% of both the top and the bottom edge" {
+  expect accepts("sword", shattered(Sheet.single_crystal(), top(146) + bottom(146)))
+  expect not accepts("sword", shattered(Sheet.single_crystal(), top(145) + bottom(208)))
+  expect not accepts("sword", shattered(Sheet.single_crystal(), top(208) + bottom(145)))
+}
+
+test "the chisel needs 75% of the right edge, and 70% of the sheet" {
+  expect not accepts("chisel", shattered(Sheet.single_crystal(), right(107)))
+  expect accepts("chisel", shattered(with_giant(1311 + 108), right(108)))
+  expect not accepts("chisel", shattered(with_giant(1310 + 108), right(108)))
+}
