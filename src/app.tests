@@ -3,6 +3,7 @@ import random
 import ./grid { Spot }
 import ./growth
 import ./helpers { pass_days }
+import ./screens
 import ./sheet { Sheet }
 import ./workshop { Furnace }
 
@@ -10,10 +11,14 @@ fn App.set_furnace(edit self, setting: Furnace) {
   while @shop.furnace != setting { @shop.turn_furnace() }
 }
 
+// The screen has to tell the truth about work that's hot, work that's ready, and the next order.
 fn App.cool_and_deliver(edit self) {
+  screens.check_commission(self)
   @set_furnace(:off)
   while not growth.is_cold(@shop.temperatures.hottest()) { @advance() }
+  screens.check_commission(self)
   @deliver()
+  screens.check_commission(self)
 }
 
 fn App.hammer_edge(edit self, edge: Side) {
@@ -83,4 +88,15 @@ test "every commission can be delivered from one sheet" {
 
   game.deliver()
   expect game.delivered == 6
+}
+
+test "the screen follows each commission as its edges are refined, one at a time" {
+  var game = App.new(1)
+  for edge in [Side.north, :east, :south] {
+    game.hammer_edge(edge)
+    for _ in 0..2 {
+      pass_days(edit game.shop, 2)
+      for delivered in 0..=6 { screens.check_commission(App { ..game, delivered }) }
+    }
+  }
 }

@@ -87,6 +87,9 @@ test "a knife is delivered once its edge is fine and it has cooled" {
   expect player.press("ny").contains("Commission 2 of 6")
 }
 
+expect [Side.north, :east, :south, :west].map(side => "{edge_name(side)}")
+  == ["top", "right", "bottom", "left"]
+
 test "Tab turns the pages, and Esc goes back to the sheet" {
   expect screen_after("\t").contains("The town chronicle")
   expect screen_after("\t\t").contains("The census")
