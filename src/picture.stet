@@ -61,8 +61,9 @@ pub fn size_within(columns: Size, rows: Size) -> (Size, Size) {
   (scale.width, scale.height / 2)
 }
 
+// The cell under the middle of a pixel.
 fn Scale.spot_at(self, x: Size, y: Size) -> Spot? {
-  grid.spot_at(x * grid.width / @width, y * grid.height / @height)
+  grid.spot_at((2 * x + 1) * grid.width / (2 * @width), (2 * y + 1) * grid.height / (2 * @height))
 }
 
 // The cells that a character's upper and lower halves show.

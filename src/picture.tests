@@ -48,3 +48,29 @@ test "only the edge that's wanted is dotted" {
   rows = drawn(Workshop.new(1), (52, 18), true, [:south]).lines()
   for at, row in rows { expect row.contains("·") == (at >= 16) }
 }
+
+// Otherwise a dot for a coarse cell, or the hand, could land on the metal next to it.
+test "what's written on a cell lands on a character that shows that cell" {
+  scale = Scale.fitting(each(52..=160), 99)
+  for spot in 0..grid.cell_count {
+    (column, row) = scale.place_of(spot)
+    (upper, lower) = scale.spots_behind(column, row)
+    expect upper == spot or lower == spot
+  }
+}
+
+test "the ring is the rim of what the hammer marks" {
+  var shop = Workshop.new(1)
+  for _ in 0..each(0..3) { shop.change_reach() }
+  shop.hammer()
+  marks = shop.sheet.hammered
+  rows = drawn(shop, (52, 18), false).lines()
+  for spot in 0..grid.cell_count {
+    is_outermost =
+      Side.all.any(side => grid.neighbor(spot, side) is some(other) and not marks[other])
+    if marks[spot] and is_outermost { expect is_rim_of_reach(shop, spot) }
+    if not marks[spot] or spot == shop.hand { expect not is_rim_of_reach(shop, spot) }
+  }
+
+  expect rows.any(row => row.contains("oo"))
+}
