@@ -3,7 +3,7 @@
 import random { Rng }
 import ./grid { Side, Spot, cell_count }
 import ./heat { Degrees, Heat }
-import ./sheet { GrainId, Sheet }
+import ./sheet { GrainId, Sheet, nobody_returned }
 
 // Below this temperature, metal is cold and doesn't change.
 pub const waking_point = 300
@@ -72,6 +72,7 @@ pub spec fn stayed_or_joined(before: Sheet, after: Sheet, temperatures: Heat, sp
 pub fn shift_borders(edit sheet: Sheet, temperatures: Heat, edit rng: Rng) {
   claim every spot in 0..cell_count { stayed_or_joined(old sheet, sheet, temperatures, spot) }
   claim sheet.hammered == old sheet.hammered and sheet.next_id == old sheet.next_id
+  claim nobody_returned(old sheet, sheet)
 
   before = copy sheet.cells
   for _ in 0..cell_count {
@@ -122,7 +123,7 @@ pub spec fn kept_mark_or_healed(
 pub fn recrystallize(edit sheet: Sheet, temperatures: Heat, edit rng: Rng) {
   claim every spot in 0..cell_count { stayed_or_was_born(old sheet, sheet, temperatures, spot) }
   claim every spot in 0..cell_count { kept_mark_or_healed(old sheet, sheet, temperatures, spot) }
-  claim sheet.next_id >= old sheet.next_id
+  claim nobody_returned(old sheet, sheet)
 
   for center in 0..cell_count {
     invariant sheet.next_id >= old sheet.next_id

@@ -25,6 +25,14 @@ pub type Sheet {
   }
   claim @impurities == @cells.count(cell => cell == :impurity)
   claim every id, area in @areas { area > 0 and id < @next_id }
+  claim every pub method { nobody_returned(old self, self) }
+
+// Every grain was there before, or has a number that was never used.
+pub spec fn nobody_returned(before: Sheet, after: Sheet) -> Bool {
+  after.next_id >= before.next_id and every id: GrainId {
+    if after.areas.has(id) { before.areas.has(id) or id >= before.next_id }
+  }
+}
 
 // A sheet that's all one grain, number 0.
 pub fn Sheet.single_crystal() -> Sheet {

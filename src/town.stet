@@ -2,7 +2,7 @@
 // happened by comparing the sheet before and after a change.
 import ./grid { cell_count }
 import ./names
-import ./sheet { GrainId, Sheet }
+import ./sheet { GrainId, Sheet, nobody_returned }
 
 pub type Day = Size
 
@@ -26,8 +26,27 @@ pub type Town {
   // The number of grain 0's name, so that towns differ.
   first_name: Size,
 }
+  claim every _, day in @birthdays { day <= @today }
+  // Grains are numbered in the order of their birth.
+  claim every elder, day in @birthdays {
+    every younger, later in @birthdays {
+      if elder < younger { day <= later }
+    }
+  }
+
+// The town's citizens are exactly the grains on the sheet.
+pub spec fn Town.lives_on(self, sheet: Sheet) -> Bool {
+  every id: GrainId { @birthdays.has(id) == sheet.areas.has(id) }
+}
+
+// Survivors keep their birthdays, and a newborn's is the day on which it appeared.
+pub spec fn birthdays_follow(before: Town, after: Town) -> Bool {
+  every id, day in after.birthdays { day == (before.birthdays.get(id) else before.today) }
+}
 
 pub fn Town.new(sheet: Sheet, first_name: Size) -> Town {
+  claim result.lives_on(sheet)
+
   founders = sheet.areas.keys().sorted()
   var town = Town {
     today: 1,
@@ -49,21 +68,47 @@ pub fn Town.age(self, id: GrainId) -> Int {
   @today - (@birthdays.get(id) else panic("only the living have an age"))
 }
 
-// Grains are numbered in the order of their birth. It's none once impurities have buried everyone.
-pub fn Town.oldest(self) -> GrainId? { @birthdays.keys().min() }
+// It's none once impurities have buried everyone.
+pub fn Town.oldest(self) -> GrainId? {
+  claim (result is none) == @birthdays.is_empty()
+
+  // Nobody alive is older.
+  claim if result is some(id) {
+    @birthdays.get(id) is some(birthday)
+      and every other, day in @birthdays { birthday <= day and id <= other }
+  }
+
+  @birthdays.keys().min()
+}
 
 pub fn Town.start_next_day(edit self) { @today += 1 }
 
-// Records the births and losses since `before`, which has to be the last sheet that the town saw.
+// Records the births and losses since `before`.
 pub fn Town.observe(edit self, before: Sheet, after: Sheet) {
+  proved require @lives_on(before) and nobody_returned(before, after)
+  claim @lives_on(after) and birthdays_follow(old self, self)
+
   oldest_before = @oldest()
-  for child in only_in(after, before) {
+  newborn = only_in(after, before)
+  for done, child in newborn {
+    invariant birthdays_follow(old self, self)
+    invariant every id: GrainId {
+      @birthdays.has(id) == (before.areas.has(id) or newborn[..done].has(id))
+    }
+
     @birthdays[child] = @today
     parent = main_holder(after, child, before) else panic("a grain is born of metal")
     @record(:born(child, parent))
   }
 
-  for grain in only_in(before, after) {
+  departed = only_in(before, after)
+  for done, grain in departed {
+    invariant birthdays_follow(old self, self)
+    invariant every id: GrainId {
+      @birthdays.has(id)
+        == ((before.areas.has(id) or after.areas.has(id)) and not departed[..done].has(id))
+    }
+
     @record(:lost(grain, @age(grain), fate(before, grain, after)))
     _ = @birthdays.swap_remove(grain)
   }
@@ -82,6 +127,10 @@ fn Town.record_oldest(edit self) {
 
 // The grains of one sheet that the other lacks, oldest first.
 fn only_in(sheet: Sheet, other: Sheet) -> List<GrainId> {
+  claim every id: GrainId {
+    result.has(id) == (sheet.areas.has(id) and not other.areas.has(id))
+  }
+
   sheet.areas.keys().filter(id => not other.areas.has(id)).sorted()
 }
 

@@ -4,7 +4,7 @@ import random { Rng }
 import ./grid { Side, Spot }
 import ./growth
 import ./heat { Degrees, Heat, PerMille }
-import ./sheet { Sheet }
+import ./sheet { Sheet, nobody_returned }
 import ./town { Town }
 
 const founder_count = 48
@@ -52,6 +52,10 @@ pub type Workshop {
   // Only time heals a mark, or gives a cell to a grain.
   claim every method except [hammer, step] { @sheet.hammered == old @sheet.hammered }
   claim every method except [sprinkle, step] { @sheet.cells == old @sheet.cells }
+  // **The chronicle is true.**
+  claim @town.lives_on(@sheet)
+  claim every method { nobody_returned(old @sheet, @sheet) }
+  claim every method { town.birthdays_follow(old @town, @town) }
 
 // The tools cover a circle around the hand. Its sizes are stated apart from Reach, to check it.
 spec fn Workshop.reaches(self, spot: Spot) -> Bool {
