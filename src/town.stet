@@ -26,6 +26,8 @@ pub type Town {
   // The number of grain 0's name, so that towns differ.
   first_name: Size,
 }
+  // What's been written is never changed.
+  claim every method { (old @chronicle).is_prefix_of(@chronicle) }
   claim every _, day in @birthdays { day <= @today }
   // Grains are numbered in the order of their birth.
   claim every elder, day in @birthdays {
@@ -42,6 +44,24 @@ pub spec fn Town.lives_on(self, sheet: Sheet) -> Bool {
 // Survivors keep their birthdays, and a newborn's is the day on which it appeared.
 pub spec fn birthdays_follow(before: Town, after: Town) -> Bool {
   every id, day in after.birthdays { day == (before.birthdays.get(id) else before.today) }
+}
+
+spec fn Town.births_of(self, id: GrainId) -> Int {
+  @chronicle.count(entry => entry.event is :born(child, _) and child == id)
+}
+
+spec fn Town.losses_of(self, id: GrainId) -> Int {
+  @chronicle.count(entry => entry.event is :lost(grain, _, _) and grain == id)
+}
+
+// Since `earlier`, the chronicle has gained one birth for each grain that has appeared, one loss
+// for each that has vanished, and no others.
+pub spec fn Town.has_recorded(self, earlier: Town, before: Sheet, after: Sheet) -> Bool {
+  every id: GrainId {
+    @births_of(id) == earlier.births_of(id) + Int(after.areas.has(id) and not before.areas.has(id))
+      and @losses_of(id)
+        == earlier.losses_of(id) + Int(before.areas.has(id) and not after.areas.has(id))
+  }
 }
 
 pub fn Town.new(sheet: Sheet, first_name: Size) -> Town {
@@ -87,10 +107,16 @@ pub fn Town.start_next_day(edit self) { @today += 1 }
 pub fn Town.observe(edit self, before: Sheet, after: Sheet) {
   proved require @lives_on(before) and nobody_returned(before, after)
   claim @lives_on(after) and birthdays_follow(old self, self)
+  claim @has_recorded(old self, before, after)
 
   oldest_before = @oldest()
   newborn = only_in(after, before)
   for done, child in newborn {
+    invariant every id: GrainId {
+      @births_of(id) == (old self).births_of(id) + newborn[..done].count_of(id)
+        and @losses_of(id) == (old self).losses_of(id)
+    }
+
     invariant birthdays_follow(old self, self)
     invariant every id: GrainId {
       @birthdays.has(id) == (before.areas.has(id) or newborn[..done].has(id))
@@ -103,6 +129,11 @@ pub fn Town.observe(edit self, before: Sheet, after: Sheet) {
 
   departed = only_in(before, after)
   for done, grain in departed {
+    invariant every id: GrainId {
+      @births_of(id) == (old self).births_of(id) + newborn.count_of(id)
+        and @losses_of(id) == (old self).losses_of(id) + departed[..done].count_of(id)
+    }
+
     invariant birthdays_follow(old self, self)
     invariant every id: GrainId {
       @birthdays.has(id)
@@ -113,13 +144,23 @@ pub fn Town.observe(edit self, before: Sheet, after: Sheet) {
     _ = @birthdays.swap_remove(grain)
   }
 
+  prove @has_recorded(old self, before, after)
   if @oldest() != oldest_before { @record_oldest() }
+  prove @has_recorded(old self, before, after)
   if before.areas.size > 1 and after.areas.keys() is [survivor] { @record(:left_alone(survivor)) }
 }
 
 pub fn Town.record_delivery(edit self, piece: Str) { @record(:delivered(piece)) }
 
-fn Town.record(edit self, event: Event) { @chronicle.push(Entry { day: @today, event }) }
+fn Town.record(edit self, event: Event) {
+  claim every id: GrainId {
+    @births_of(id) == (old self).births_of(id) + Int(event is :born(child, _) and child == id)
+      and @losses_of(id)
+        == (old self).losses_of(id) + Int(event is :lost(grain, _, _) and grain == id)
+  }
+
+  @chronicle.push(Entry { day: @today, event })
+}
 
 fn Town.record_oldest(edit self) {
   if @oldest() is some(id) { @record(:became_oldest(id, @age(id))) }
@@ -131,7 +172,24 @@ fn only_in(sheet: Sheet, other: Sheet) -> List<GrainId> {
     result.has(id) == (sheet.areas.has(id) and not other.areas.has(id))
   }
 
-  sheet.areas.keys().filter(id => not other.areas.has(id)).sorted()
+  claim every id: GrainId { result.count_of(id) == Int(result.has(id)) }
+
+  grains = sheet.areas.keys().filter(id => not other.areas.has(id)).sorted()
+  prove every id: GrainId { grains.count_of(id) == Int(grains.has(id)) } by {
+    counted_once(grains, id)
+  }
+
+  grains
+}
+
+proof fn counted_once(grains: [GrainId], id: GrainId) {
+  require every j in 0..grains.size {
+    every i in 0..j { grains[i] != grains[j] }
+  }
+
+  claim grains.count_of(id) == Int(grains.has(id))
+
+  if grains.size > 0 { counted_once(grains[..grains.size - 1], id) }
 }
 
 fn fate(before: Sheet, lost: GrainId, after: Sheet) -> Fate {

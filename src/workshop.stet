@@ -56,6 +56,8 @@ pub type Workshop {
   claim @town.lives_on(@sheet)
   claim every method { nobody_returned(old @sheet, @sheet) }
   claim every method { town.birthdays_follow(old @town, @town) }
+  claim every method { @town.has_recorded(old @town, old @sheet, @sheet) }
+  claim every method { (old @town).chronicle.is_prefix_of(@town.chronicle) }
 
 // The tools cover a circle around the hand. Its sizes are stated apart from Reach, to check it.
 spec fn Workshop.reaches(self, spot: Spot) -> Bool {
