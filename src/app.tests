@@ -2,7 +2,7 @@
 import random
 import ./grid { Spot }
 import ./growth
-import ./helpers { pass_days }
+import ./helpers { move_to, pass_days }
 import ./screens
 import ./sheet { Sheet }
 import ./workshop { Furnace }
@@ -44,7 +44,7 @@ fn App.grow_giant(edit self, percent: commissions.Percent) {
   for _ in 0..120 {
     if commissions.Wish.giant(percent).is_granted(@shop.sheet) { return }
     if rng.choice(just_beyond_the_giant(@shop.sheet)) is some(spot) {
-      @move_to(spot)
+      move_to(edit @shop, spot)
       @shop.hammer()
     }
 
@@ -59,13 +59,6 @@ fn just_beyond_the_giant(sheet: Sheet) -> List<Spot> {
       and grid.disc(spot, 3).all(near => sheet.grain_at(near) != giant)
       and grid.disc(spot, 4).any(near => sheet.grain_at(near) == giant)
   })
-}
-
-fn App.move_to(edit self, spot: Spot) {
-  @shop.move_hand(:north, grid.height)
-  @shop.move_hand(:west, grid.width)
-  @shop.move_hand(:south, grid.row(spot))
-  @shop.move_hand(:east, grid.column(spot))
 }
 
 test "every commission can be delivered from one sheet" {

@@ -1,5 +1,5 @@
-// Reads a screen of 80 by 24 as a player would, and checks it against facts that are counted from
-// the cells. The commissions are written out from README.md.
+// Reads the screen as a player would, and checks it against facts that are worked out afresh from
+// the cells and the chronicle. The commissions are written out from README.md.
 import extra/term_ui as ui
 import extra/tui { Frame }
 import ./app { App }
@@ -7,8 +7,8 @@ import ./helpers { spots_where }
 import ./sheet { Sheet }
 import ./view
 
-fn frame_of(take game: App) -> Frame {
-  var session = ui.Session.new((80, 24))
+fn frame_of(take game: App, rows: Size = 24) -> Frame {
+  var session = ui.Session.new((80, rows))
   session.render((edit provider) => with ui.View = edit provider { view.show(edit game, true) })
 }
 
@@ -115,4 +115,82 @@ fn check_dots(frame: Frame, sheet: Sheet, goals: [Goal]) {
       expect (letter == '·') == needs_work
     }
   }
+}
+
+data Citizen { id: Int, name: Text, area: Int, age: Int }
+
+// The living, in the order of their birth.
+fn citizens_of(game: App) -> List<Citizen> {
+  town = game.shop.town
+  var births = List<(Int, Int)>()
+  for entry in town.chronicle {
+    if entry.event is :founded(count) {
+      births += List.filled_by(count, id => (Int(id), Int(entry.day)))
+    }
+
+    if entry.event is :born(child, _) { births.push((child, entry.day)) }
+  }
+
+  areas = count_areas(game.shop.sheet)
+  births.filter_map(((id, day)) => {
+    some(Citizen { id, name: town.name(id), area: try areas.get(id), age: town.today - day })
+  })
+}
+
+fn Citizen.cells(self) -> Text { @area.with_noun("cell", "cells") }
+fn Citizen.days(self) -> Text { @age.with_noun("day", "days") }
+
+fn card_of(citizen: Citizen?, absent: Str) -> List<Text> {
+  shown = citizen else return [absent, ""]
+  ["■ {shown.name}", "  {shown.cells()}, {shown.days()}"]
+}
+
+// The words on each line inside a page's frame, on a terminal that has room for `count` and one
+// more.
+fn page_lines(take game: App, page: app.Page, count: Size) -> List<Text> {
+  game.page = page
+  frame_of(game, rows: count + 5).text().lines()[2..count + 3].map(line => {
+    line.replace("│", "").replace("█", "").replace("░", "").words().list().join(" ")
+  })
+}
+
+pub fn check_town(game: App) {
+  check_sheet_page(game)
+  check_census(game)
+  check_chronicle(game)
+}
+
+fn check_sheet_page(game: App) {
+  (shop, citizens, frame) = (game.shop, citizens_of(game), frame_of(game))
+  metal = citizens.sum(citizen => citizen.area)
+  expect frame.text().lines()[0]
+    == "The City of Crystals  Day {shop.town.today}  {citizens.size.with_noun("citizen", "citizens")} on "
+      + "{metal.with_noun("cell", "cells")}, {(1872 - metal).with_noun("impurity", "impurities")}"
+
+  sidebar = sidebar_of(frame)
+  degrees = shop.temperatures.at(shop.hand)
+  here = citizens.first_where(citizen => shop.sheet.cells[shop.hand] == :metal(citizen.id))
+  expect sidebar[12] == if degrees < 300 { "Here: {degrees}°C, cold" } else { "Here: {degrees}°C" }
+  expect sidebar[13..15] == card_of(here, "An impurity")
+  expect sidebar[15] == "Oldest survivor"
+  expect sidebar[16..18] == card_of(citizens.first(), "Nobody")
+}
+
+fn check_census(game: App) {
+  citizens = citizens_of(game)
+  expected = citizens.sorted_by(citizen => -citizen.area).map(citizen => {
+    mark = if citizen == citizens[0] { " oldest" } else { "" }
+    "■ {citizen.name} {citizen.cells()} {citizen.days()}{mark}"
+  })
+
+  expect page_lines(game, :census, expected.size) == expected + [""]
+}
+
+fn check_chronicle(game: App) {
+  town = game.shop.town
+  expected = town.chronicle.map(entry => "Day {entry.day} {town.tell(entry.event)}")
+  expect page_lines(game, :chronicle, expected.size) == expected + [""]
+
+  news = frame_of(game).text().lines()[19..22].map(line => line.replace("  ", " "))
+  expect news.filter(line => not line.is_empty()) == expected.last_items(3)
 }

@@ -1,3 +1,6 @@
+import ./helpers
+import ./screens
+
 // A Session runs the view with no terminal.
 type Player { game: App = App.new(1), session: ui.Session = ui.Session.new((80, 24)) }
 
@@ -101,6 +104,35 @@ test "the census begins with the largest citizen" {
   shop = App.new(1).shop
   largest = shop.sheet.areas.values().max() else panic("there are founders")
   expect screen_after("\t\t").lines()[2].contains(" {largest} cells")
+}
+
+test "the screen names the right citizens, before and after the oldest is hammered away" {
+  var player = Player {}
+  screens.check_town(player.game)
+  for _ in 0..3 {
+    home = player.game.shop.sheet.cells.find(:metal(0)) else break
+    helpers.move_to(edit player.game.shop, home)
+    _ = player.press("ht")
+    player.wait(2)
+    screens.check_town(player.game)
+  }
+
+  expect player.game.shop.sheet.area(0) == 0
+  _ = player.press("c")
+  player.wait(1)
+  screens.check_town(player.game)
+}
+
+test "nobody is the oldest once impurities have buried everyone" {
+  var game = App.new(1)
+  for spot in 0..grid.cell_count {
+    helpers.move_to(edit game.shop, spot)
+    while game.shop.sheet.cells[spot] is :metal(_) { game.shop.sprinkle() }
+  }
+
+  game.advance()
+  screens.check_town(game)
+  screens.check_commission(game)
 }
 
 test "the chronicle scrolls back to the founding" {
