@@ -1,4 +1,4 @@
-import ./helpers { plant_grain }
+import ./helpers { plant_grain, spots_where }
 
 // Measures all the borders from scratch: 3 for each shared side and 2 for each shared corner.
 fn border_length(sheet: Sheet) -> Int {
@@ -96,12 +96,95 @@ test "warm hammered metal breaks into small grains, and heals" {
   expect sheet.areas.size > 8
   expect sheet.areas.all((id, area) => id == 0 or 5 <= area <= 9)
   expect not sheet.hammered.has(true)
-  expect helpers
-    .spots_where(spot => sheet.grain_at(spot) != 0)
+  expect spots_where(spot => sheet.grain_at(spot) != 0)
     .all(spot => grid.disc(grid.middle, 5).has(spot))
 }
 
 test "cold hammered metal waits" {
   sheet = hammered_and_held_at(299)
   expect sheet.areas.size == 1 and sheet.is_hammered_metal(grid.middle)
+}
+
+fn is_on_right(spot: Spot) -> Bool { grid.column(spot) >= 26 }
+
+// The right half is as hot as the torch, and the left is halfway there from the waking point.
+fn uneven_heat() -> Heat {
+  var temperatures = Heat.new(750)
+  temperatures.expose(spots_where(is_on_right), 1200, 1000)
+  temperatures
+}
+
+// Takes one step from the same sheet again and again, and finds how often each cell changes.
+fn odds_of_change(start: Sheet, trials: Size) -> List<F64> {
+  var rng = random.new(1), odds = List.filled(cell_count, 0.0)
+  temperatures = uneven_heat()
+  for _ in 0..trials {
+    var sheet = copy start
+    shift_borders(edit sheet, temperatures, edit rng)
+    recrystallize(edit sheet, temperatures, edit rng)
+    for spot in 0..cell_count {
+      if sheet.cells[spot] != start.cells[spot] or sheet.hammered[spot] != start.hammered[spot] {
+        odds[spot] += 1.0 / F64(trials)
+      }
+    }
+  }
+
+  odds
+}
+
+// Each use has enough trials that a tenth is over four standard deviations, so any seed would do.
+fn check_odds(odds: [F64], spots: [Spot], expected: F64) {
+  mean = spots.sum(spot => odds[spot]) / F64(spots.size)
+  expect 0.9 * expected < mean < 1.1 * expected
+}
+
+test "a cell's own heat sets its odds of moving, and no direction is favored" {
+  // Pairs of cells from two grains, which impurities keep apart from each other.
+  side = each(Side.east, :south)
+  firsts = spots_where(spot => grid.column(spot) % 4 == 0 and grid.row(spot) % 3 == 0)
+  seconds = firsts.filter_map(spot => grid.neighbor(spot, side))
+  var sheet = Sheet.single_crystal()
+  plant_grain(edit sheet, seconds)
+  for spot in spots_where(spot => not firsts.has(spot) and not seconds.has(spot)) {
+    sheet.add_impurity(spot)
+  }
+
+  // A pair gets half an offer in a step. Under the torch it takes them all, and at half that
+  // warmth, a quarter. Either cell is as likely to be the one that moves.
+  odds = odds_of_change(sheet, 400)
+  for spots in [firsts, seconds] {
+    check_odds(odds, spots.filter(is_on_right), (1.0 - (-0.5).exp()) / 2.0)
+    check_odds(odds, spots.filter(spot => not is_on_right(spot)), (1.0 - (-0.125).exp()) / 2.0)
+  }
+}
+
+test "a cell's own heat sets its odds of healing" {
+  marks = spots_where(spot => grid.row(spot) % 2 == 0)  // These lines are too thin for a birth.
+  var sheet = Sheet.single_crystal()
+  for spot in marks { sheet.hammer(spot) }
+  odds = odds_of_change(sheet, 400)
+  check_odds(odds, marks.filter(is_on_right), 0.02)
+  check_odds(odds, marks.filter(spot => not is_on_right(spot)), 0.01)
+}
+
+test "every cell of a ragged border can move, and a straight border seldom does" {
+  var checkered = Sheet.single_crystal(), striped = Sheet.single_crystal()
+  plant_grain(edit checkered, spots_where(spot => (grid.column(spot) + grid.row(spot)) % 2 == 0))
+  plant_grain(edit striped, spots_where(spot => grid.row(spot) % 4 < 2))
+  ragged = odds_of_change(checkered, 200)
+  expect ragged.all(odds => odds > 0.0)
+  expect 0.0 < odds_of_change(striped, 200).sum() < ragged.sum() / 50.0
+}
+
+test "five hammered cells can make a newborn, and four only heal" {
+  scrap = each(4, 5)
+  var sheet = Sheet.single_crystal(), rng = random.new(1)
+  for center in spots_where(spot => grid.column(spot) % 4 == 1 and grid.row(spot) % 4 == 1) {
+    for spot in grid.disc(center, 1)[..scrap] { sheet.hammer(spot) }
+  }
+
+  temperatures = Heat.new(1200)
+  for _ in 0..1000 { recrystallize(edit sheet, temperatures, edit rng) }
+  expect (sheet.areas.size > 1) == (scrap == 5)
+  expect not sheet.hammered.has(true)
 }

@@ -68,6 +68,16 @@ test "heat spreads evenly from a hot spot" {
   expect heat.at(center + 2) == room
 }
 
+test "no heat wraps around the sheet's edges" {
+  corner = each(0, grid.width - 1, cell_count - grid.width, cell_count - 1)
+  var heat = Heat.new(room)
+  heat.expose([corner], flame, 1000)
+  heat.step(room)
+  for spot in 0..cell_count {
+    expect (heat.at(spot) > room) == (grid.distance_squared(spot, corner) <= 1)
+  }
+}
+
 test "the whole sheet settles to the furnace's temperature" {
   var heat = Heat.new(each(room, flame))
   for _ in 0..2500 { heat.step(500) }

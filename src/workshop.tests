@@ -101,6 +101,25 @@ test "the torch heats and the water cools, only near the hand" {
   expect shop.temperatures.at(shop.hand) < 100 and shop.temperatures.at(0) == 400
 }
 
+test "a jet plays on exactly the cells within reach" {
+  var shop = Workshop.new(1)
+  for _ in 0..each(0..3) { shop.change_reach() }
+  shop.move_hand(:west, each(5, 99))
+  shop.toggle_jet(each(:torch, :water))
+  shop.step()
+
+  // In one step, only a few degrees are conducted beyond them.
+  expect spots_where(spot => (shop.temperatures.at(spot) - 400).abs() > 10) == shop.within_reach()
+}
+
+test "the furnace brings the whole sheet to 650°C, or lets it cool to the room's 20°C" {
+  (turns, degrees) = each((1, 650), (2, 20))
+  var shop = Workshop.new(1)
+  for _ in 0..turns { shop.turn_furnace() }
+  pass_days(edit shop, 35)
+  expect spots_where(spot => shop.temperatures.at(spot) != degrees).is_empty()
+}
+
 test "the hand stops at the edge" {
   var shop = Workshop.new(1)
   shop.move_hand(:north, 99)
