@@ -1,3 +1,5 @@
+import ./helpers { move_to, pass_days }
+
 fn drawn(shop: Workshop, size: (Int, Int), has_color: Bool, edges: [Side] = []) -> Text {
   var frame = Frame.new(size)
   draw(edit frame, shop, edges, has_color)
@@ -73,4 +75,71 @@ test "the ring is the rim of what the hammer marks" {
   }
 
   expect rows.any(row => row.contains("oo"))
+}
+
+test "the hand is drawn where it is" {
+  (column, row) = each((0, 0), (51, 35), (7, 21))
+  var shop = Workshop.new(1)
+  move_to(edit shop, 52 * row + column)
+  expect drawn(shop, (52, 18), true).lines()[row / 2].char_list()[column] == '+'
+}
+
+test "a name is written only on the grain that has it" {
+  shop = Workshop.new(each(1..4))
+  for row, line in drawn(shop, (104, 36), true).lines() {
+    var column = 0
+    for word in line.char_list().chunks_by(letter => letter == '▀') {
+      written = word.map(letter => "{letter}").join("")
+      if not word.has('▀') and not word.has('+') {
+        for at in column..column + word.size {
+          expect shop.sheet.grain_at(52 * row + at / 2) is some(id)
+            and shop.town.given_name(id) == written
+        }
+      }
+
+      column += word.size
+    }
+  }
+}
+
+// The color that each cell is drawn in, leaving out those that are written over.
+fn colors_of(shop: Workshop) -> Map<Spot, tui.Color> {
+  var frame = Frame.new((52, 18)), found = Map<Spot, tui.Color>()
+  draw(edit frame, shop, [], true)
+  for row, runs in frame.runs() {
+    letters = runs.flat_map(run => run.text.char_list().map(letter => (letter, run.style)))
+    for column, (letter, style) in letters {
+      if letter != '▀' { continue }
+      found[104 * row + column] = style.color
+      found[104 * row + 52 + column] = style.background
+    }
+  }
+
+  found
+}
+
+test "a cell has its grain's color and its own glow, unless something marks it" {
+  var shop = Workshop.new(1)
+  shop.toggle_jet(:torch)
+  pass_days(edit shop, 1)
+  shop.move_hand(:west, 15)
+  shop.hammer()
+  shop.sprinkle()
+  shop.move_hand(:north, 12)
+
+  (sheet, shown) = (shop.sheet, colors_of(shop))
+  expect shown.size > 1500
+  for spot, color in shown {
+    id = sheet.grain_at(spot) else {
+      expect color == soot.color()
+      continue
+    }
+
+    has_border = [Side.east, :south].any(side => {
+      grid.neighbor(spot, side) is some(next) and sheet.cells[next] is :metal(other) and other != id
+    })
+
+    is_marked = has_border or sheet.hammered[spot] or is_rim_of_reach(shop, spot)
+    expect (color != grain_tint(id).at_temperature(shop.temperatures.at(spot)).color()) == is_marked
+  }
 }
