@@ -5,6 +5,7 @@ import ./growth
 import ./helpers { move_to, pass_days }
 import ./screens
 import ./sheet { Sheet }
+import ./town { Event }
 import ./workshop { Furnace }
 
 fn App.set_furnace(edit self, setting: Furnace) {
@@ -77,7 +78,8 @@ test "every commission can be delivered from one sheet" {
   game.grow_giant(99)
   game.cool_and_deliver()
   expect game.delivered == 6 and game.commission() is none
-  expect game.shop.town.chronicle.count(entry => entry.event is :delivered(_)) == 6
+  expect game.shop.town.chronicle.map(entry => entry.event).filter(event => event is :delivered(_))
+    == order_book.map(order => Event.delivered(order.piece))
 
   game.deliver()
   expect game.delivered == 6

@@ -19,6 +19,15 @@ test "q quits, and the terminal is put back" {
   expect Stdout.out.contains("The City of Crystals")
 }
 
+test "--seed chooses the city" {
+  run_as_written()
+  seed = each(1, 2)
+  Env.arguments = ["--seed", "{seed}"]
+  Stdin.after(50ms, "q")
+  expect main() == 0
+  expect Stdout.out.contains("{App.new(seed).shop.town.name(0)} is the oldest survivor")
+}
+
 test "Ctrl-C isn't a success" {
   run_as_written()
   Stdin.after(1s, "\x03")

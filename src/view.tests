@@ -75,6 +75,19 @@ test "a day passes each second, unless the game is paused" {
   expect player.game.shop.town.today == 3
 }
 
+test "the hand, the hammer and the sprinkler work while the game is paused" {
+  expect screen_after("pdhip") == screen_after("dhi")
+  var player = Player {}
+  _ = player.press("ph")
+  expect player.game.shop.sheet.hammered[grid.middle]
+}
+
+test "q quits from every page, and from the question" {
+  var player = Player {}
+  _ = player.press(each("", "\t", "\t\t", "?", "n") + "q")
+  expect player.session.has_quit()
+}
+
 test "a knife is delivered once its edge is fine and it has cooled" {
   var player = Player {}
   expect player.press("\r").contains("Commission 1 of 6")
@@ -84,6 +97,13 @@ test "a knife is delivered once its edge is fine and it has cooled" {
   _ = player.press("ff")
   player.wait(3)
   expect player.press("").contains("Ready!")
+  for event in player.session.active_events() {
+    var other = copy player
+    other.session.send_event(event)
+    _ = other.press("")
+    expect other.game.delivered == Int(event is :key(:enter, _))
+  }
+
   screen = player.press("\r")
   expect screen.contains("Commission 2 of 6")
     and screen.contains("A knife for the cook is delivered")
@@ -145,7 +165,7 @@ test "the chronicle scrolls back to the founding" {
 
 test "nothing happens to the sheet while the player reads" {
   var player = Player {}
-  _ = player.press(each("\t", "\t\t", "?") + "hit")
+  _ = player.press(each("\t", "\t\t", "?", "n") + "hit")
   player.wait(2)
   expect player.press("\x1b") == screen_after("")
 }

@@ -36,6 +36,7 @@ fn check_chronicle(shop: Workshop) {
       :became_oldest(id, age) => {
         expect living.has(id) and birthdays.get(id) == entry.day - age
         expect birthdays.all((other, day) => not living.has(other) or day >= entry.day - age)
+        expect oldest != id and living.keys().min() == id
         oldest = id
       }
       :left_alone(id) => expect living.keys() == [id]
