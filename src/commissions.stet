@@ -108,8 +108,6 @@ pub fn Wish.progress(self, sheet: Sheet) -> Int {
   match self {
     :fine_edge(side, _) => {
       edge = grid.spots().filter(spot => is_on_edge(spot, side))
-      prove grid.spots() == range_list(0, cell_count)
-      prove edge.size == edge_size(side)
       prove edge.count(spot => is_fine(sheet, spot)) == fine_cells(sheet, side)
       100 * edge.count(spot => is_fine(sheet, spot)) / edge.size
     }

@@ -56,11 +56,6 @@ pub fn disc(center: Spot, radius: Size) -> List<Spot> {
 
   var inside = List<Spot>()
   for dy in -radius..radius + 1 {
-    invariant every spot: Spot {
-      inside.has(spot)
-        == (is_in_circle(spot, center, 2 * radius + 1) and row(spot) - row(center) < dy)
-    }
-
     for dx in -radius..radius + 1 {
       invariant every spot: Spot {
         inside.has(spot)

@@ -121,6 +121,11 @@ pub fn Workshop.sprinkle(edit self) {
   before = copy @sheet
   spots = @within_reach()
   for spot in @rng.sample(spots, (spots.size * pinch_percent).ceil_div(100)) {
+    // This spares the prover a long search.
+    invariant every other in 0..grid.cell_count {
+      @sheet.cells[other] == before.cells[other] or spots.has(other)
+    }
+
     @sheet.add_impurity(spot)
   }
 
