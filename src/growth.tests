@@ -95,6 +95,11 @@ test "warm hammered metal breaks into small grains, and heals" {
   sheet = hammered_and_held_at(800)
   expect sheet.areas.size > 8
   expect sheet.areas.all((id, area) => id == 0 or 5 <= area <= 9)
+  for id in 1..sheet.next_id {
+    cells = spots_where(spot => sheet.grain_at(spot) == id)
+    expect cells.any(center => cells.all(spot => grid.distance_squared(spot, center) <= 2))
+  }
+
   expect not sheet.hammered.has(true)
   expect spots_where(spot => sheet.grain_at(spot) != 0)
     .all(spot => grid.disc(grid.middle, 5).has(spot))
