@@ -6,17 +6,20 @@
 - SPEC.md gives no way to remove an impurity, so they stay for good, and the player can start a
   fresh sheet.
 - SPEC.md doesn't ask for saving, so a city lasts until the program ends.
+- SPEC.md gives no numbers for the commissions, an edge, a fine grain or the tools' reach. Those in
+  README.md are our choice.
 
 ## Rules that must always hold
 1. **Nothing goes missing.** The grains' areas and the impurities add up to the whole sheet.
 2. **No grain jumps.** A cell joins only a grain beside it, unless a new grain is born there, and
-   that happens only in hammered metal.
+   that happens only in hammered metal. Only the player's hammer marks metal, and only within its reach.
 3. **Heat and border length decide.** Cold metal never changes. A hotter border moves more readily,
    and prefers the move that shortens it.
 4. **Impurities pin.** They never move or vanish, and they hold borders back.
 5. **The chronicle is true.** Each birth and each loss is recorded once, nobody who is lost comes
    back, and nobody alive is older than the oldest survivor.
 6. **Commissions are fair.** Work is accepted exactly when it's what was asked for.
+7. **The screen doesn't mislead.** What it shows of a commission or a citizen is true of the sheet.
 
 ## Other rules
 - The sheet is 52 by 36 cells on any terminal, and is scaled to fit. Its edges don't wrap around.
@@ -31,3 +34,4 @@
 - A new sheet has a new chronicle, and keeps the player's place in the commissions.
 - A day lasts a second. Time stops while the game is paused, or a page or a question is open.
 - The hand, the hammer and the sprinkler work while the game is paused.
+- Where one character shows two cells, it has a dot if either is coarse. Names and the hand hide dots.

@@ -17,7 +17,7 @@ It's meant for a terminal of at least 80 by 24 with 256 colors. With fewer color
 | `t`, `c` | Turn the torch or the cooling water on or off |
 | `h` | Hammer. Fresh grains are born there once it's warm |
 | `i` | Sprinkle impurities, which pin borders |
-| `r` | Change the tools' reach |
+| `r` | Change the tools' reach: a circle that's 9, 15 or 5 cells across |
 | `f` | Turn the furnace under the whole sheet: warm, hot or off |
 | Enter | Deliver the commission, once the whole sheet is cold |
 | Tab | Read the chronicle and the census |
@@ -39,21 +39,36 @@ For the first commission, hammer along the dotted bottom edge. When the bar turn
 twice to turn the furnace off, and press Enter once the sheet has cooled.
 
 ## What's proved
-- The grains' areas and the impurities always add up to the whole sheet, and each area is a true
-  count of that grain's cells.
-- In each step of time, a cell stays as it is, joins a grain that was beside it, or is hammered metal
-  that becomes part of a new grain. The hammer and the sprinkler give no cell to any grain.
-- The passing of time never changes the grain of a cell below 300°C, never moves, adds or removes an
-  impurity, and never brings back a lost grain.
-- A commission is accepted exactly when all its wishes are granted and every cell is cold. A wish for
-  an enormous crystal is granted exactly when some grain has that share of the cells. Measuring a
-  fine edge is only tested.
+- **The books.** The grains' areas and the impurities always add up to the whole sheet, and each area
+  is a true count of that grain's cells.
+- **Growth.** In each step of time, a cell stays as it is, joins a grain that was beside it, or is
+  hammered metal that becomes part of a new grain. Once a sheet is cast, nothing else gives a cell to a
+  grain. Time never changes the grain of a cell below 300°C, and never moves, adds or removes an
+  impurity. That anything does move, and how readily, is only tested.
+- **The tools.** A new sheet has no hammer marks. Only the hammer makes them, and it marks exactly the
+  cells within its reach. A mark stays until its cell is warm. The sprinkler can only add impurities,
+  and only within reach. Only the code for the tools' keys swings the hammer, but which key does what
+  is only tested.
+- **Commissions.** A commission is accepted exactly when every cell is cold and each of its wishes is
+  met, by a true count of the largest grain's cells or of the fine cells in an edge's four rows or
+  columns. Its percentages are those counts, rounded down. Only a delivery brings the next commission,
+  and it leaves the sheet as it is. That the wishes are those in the table above is only tested.
+- **The town.** Its citizens are exactly the grains on the sheet, and a lost grain never comes back.
+  After the founding, the chronicle gains one birth for each grain that appears, one loss for each that
+  vanishes, and no other births or losses. No entry is ever changed. Nobody alive was born before the
+  town's oldest survivor. The rest of what the chronicle says is only tested.
+
+The proofs stop short of the screen, and they cover only calls that finish without a panic.
 
 ## What's only tested
-- Hotter borders move more readily and prefer to shorten, large grains absorb small ones, warm
-  hammered metal gives birth, and impurities hold borders back.
-- The chronicle records each birth and loss once, and names the right oldest survivor.
-- All six commissions can be delivered from one sheet. A simple player does it on three seeds.
-- The flow of heat, the names, the keys and the screen.
+- A cell's own heat sets its odds of moving and healing, and no direction is favored. Borders prefer
+  to shorten, large grains absorb small ones, and impurities hold borders back. Warm hammered metal
+  gives birth, to grains of 5 to 9 cells that lie together.
+- Each commission accepts the least work that the table asks for, and refuses one cell less. All six
+  can be delivered from one sheet, which a simple player does on three seeds.
+- The chronicle's days, ages, parents, fates and deliveries, and whom it announces as the oldest.
+- The commission's card, the dots, the sidebar, the census and the news agree with the cells and the
+  chronicle, on a screen of 80 columns. Names, colors, the hand and its ring are on the right cells.
+- The flow of heat, the reach of the torch and the water, the names and the keys.
 
 Indexes, arithmetic and the range of temperatures are checked at run time where they aren't proved.
