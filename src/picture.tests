@@ -143,3 +143,10 @@ test "a cell has its grain's color and its own glow, unless something marks it" 
     expect (color != grain_tint(id).at_temperature(shop.temperatures.at(spot)).color()) == is_marked
   }
 }
+
+test "the wide ring has a top and a bottom without color" {
+  var shop = Workshop.new(1)
+  shop.change_reach()
+  rows = drawn(shop, (52, 18), false).lines()
+  for row in [5, 12] { expect rows[row].char_list()[24..27] == "ooo".char_list() }
+}
