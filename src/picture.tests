@@ -1,4 +1,5 @@
 import ./helpers { move_to, pass_days }
+import ./workshop { Reach }
 
 fn drawn(shop: Workshop, size: (Int, Int), has_color: Bool, edges: [Side] = []) -> Text {
   var frame = Frame.new(size)
@@ -149,4 +150,70 @@ test "the wide ring has a top and a bottom without color" {
   shop.change_reach()
   rows = drawn(shop, (52, 18), false).lines()
   for row in [5, 12] { expect rows[row].char_list()[24..27] == "ooo".char_list() }
+}
+
+// From one character for each column of cells, to three.
+type Columns = Int where 52 <= it <= 160
+
+// Calls `inspect` with each character's place and the two cells that it shows.
+fn each_character(columns: Columns, inspect: fn(Size, Size, [Spot])) {
+  scale = Scale.fitting(columns, 99)
+  for row in 0..scale.height / 2 {
+    for column in 0..scale.width {
+      (upper, lower) = scale.spots_behind(column, row)
+      inspect(column, row, [upper, lower])
+    }
+  }
+}
+
+fn characters_of(
+  shop: Workshop,
+  columns: Columns,
+  has_color: Bool,
+  edges: [Side],
+) -> List<List<(Char, Style)>> {
+  var frame = Frame.new((columns, 99))
+  draw(edit frame, shop, edges, has_color)
+  frame.runs().map(runs => {
+    var line = runs.flat_map(run => run.text.char_list().map(letter => (letter, run.style)))
+    line.grow_to(columns, (' ', Style {}))
+    line
+  })
+}
+
+// The places of the hand and the names. In color they are the only letters, so a name's o or x
+// can't be mistaken for a mark.
+fn written_places(shop: Workshop, columns: Columns) -> Set<(Int, Int)> {
+  var places = Set<(Int, Int)>()
+  for row, line in characters_of(shop, columns, true, []) {
+    for column, (letter, _) in line {
+      if letter is not '▀' | ' ' { places.add((column, row)) }
+    }
+  }
+
+  places
+}
+
+test "without color, the ring goes all around what the hammer marks" (
+  hand: Spot,
+  reach: Reach,
+  columns: Columns,
+) {
+  var shop = Workshop.new(1)
+  while shop.reach != reach { shop.change_reach() }
+  move_to(edit shop, hand)
+  (shown, written) = (characters_of(shop, columns, false, []), written_places(shop, columns))
+
+  shop.hammer()
+  marks = shop.sheet.hammered
+  each_character(columns, (column, row, spots) => {
+    if written.has((column, row)) { return }
+    is_outermost = spots.any(spot => {
+      marks[spot]
+        and Side.all.any(side => grid.neighbor(spot, side) is some(next) and not marks[next])
+    })
+
+    if is_outermost { expect shown[row][column].0 == 'o' }
+    if not spots.any(spot => marks[spot]) { expect shown[row][column].0 != 'o' }
+  })
 }
