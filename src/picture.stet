@@ -112,7 +112,7 @@ fn plain_glyph(shop: Workshop, scale: Scale, column: Size, row: Size) -> Char {
   (some(upper_id), some(lower_id)) =
     (shop.sheet.grain_at(upper), shop.sheet.grain_at(lower)) else return '●'
 
-  if is_rim_of_reach(shop, upper) { return 'o' }
+  if is_rim_of_reach(shop, upper) or is_rim_of_reach(shop, lower) { return 'o' }
   match (
     is_border(shop, scale, column, 2 * row, upper_id),
     is_border(shop, scale, column, 2 * row + 1, lower_id),
