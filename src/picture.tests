@@ -217,3 +217,24 @@ test "without color, the ring goes all around what the hammer marks" (
     if not spots.any(spot => marks[spot]) { expect shown[row][column].0 != 'o' }
   })
 }
+
+fn brightness(color: tui.Color) -> Int {
+  :rgb(red, green, blue) = color else panic("the picture is in true color")
+  Int(red) + Int(green) + Int(blue)
+}
+
+test "hammer marks show through the dots on a cold edge" {
+  var shop = Workshop.new(1)
+  for _ in 0..2 { shop.turn_furnace() }
+  pass_days(edit shop, 3)
+  move_to(edit shop, 52 * 34 + 10)
+  shop.hammer()
+  move_to(edit shop, 0)
+
+  if each(true, false) {
+    line = characters_of(shop, 52, true, [:south])[17]
+    expect (brightness(line[11].1.background) - brightness(line[12].1.background)).abs() > 100
+  } else {
+    expect drawn(shop, (52, 18), false, [:south]).lines()[17].contains("xx")
+  }
+}
