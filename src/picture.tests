@@ -198,11 +198,12 @@ test "without color, the ring goes all around what the hammer marks" (
   hand: Spot,
   reach: Reach,
   columns: Columns,
+  edges: [Side; 2],
 ) {
   var shop = Workshop.new(1)
   while shop.reach != reach { shop.change_reach() }
   move_to(edit shop, hand)
-  (shown, written) = (characters_of(shop, columns, false, []), written_places(shop, columns))
+  (shown, written) = (characters_of(shop, columns, false, edges), written_places(shop, columns))
 
   shop.hammer()
   marks = shop.sheet.hammered
@@ -236,5 +237,53 @@ test "hammer marks show through the dots on a cold edge" {
     expect (brightness(line[11].1.background) - brightness(line[12].1.background)).abs() > 100
   } else {
     expect drawn(shop, (52, 18), false, [:south]).lines()[17].contains("xx")
+  }
+}
+
+test "without color, each impurity and hammer mark shows, on any edge" (
+  hand: Spot,
+  columns: Columns,
+  edges: [Side; 2],
+) {
+  var shop = Workshop.new(1)
+  shop.change_reach()
+  move_to(edit shop, hand)
+  shop.hammer()
+  shop.sprinkle()
+
+  (shown, written) = (characters_of(shop, columns, false, edges), written_places(shop, columns))
+  each_character(columns, (column, row, spots) => {
+    if written.has((column, row)) { return }
+    letter = shown[row][column].0
+    expect (letter == '●') == spots.any(spot => shop.sheet.cells[spot] is :impurity)
+    if letter is not '●' | 'o' {
+      expect (letter == 'x') == spots.any(spot => shop.sheet.hammered[spot])
+    }
+  })
+}
+
+test "in color, hammered metal is lighter and darker by turns, whatever is written on it" (
+  hand: Spot,
+  columns: Columns,
+  edges: [Side; 2],
+) {
+  var shop = Workshop.new(1)
+  shop.change_reach()
+  move_to(edit shop, hand)
+  before = characters_of(shop, columns, true, edges)
+  shop.hammer()
+  after = characters_of(shop, columns, true, edges)
+
+  var changes = Map<(Int, Int), Int>()
+  each_character(columns, (column, row, spots) => {
+    change =
+      brightness(after[row][column].1.background) - brightness(before[row][column].1.background)
+    if spots.all(spot => shop.sheet.hammered[spot]) { changes[(column, row)] = change }
+    if not spots.any(spot => shop.sheet.hammered[spot]) { expect change == 0 }
+  })
+
+  expect changes.size > 10
+  for (column, row), change in changes {
+    if changes.get((column + 1, row)) is some(next) { expect change * next < 0 }
   }
 }
