@@ -35,3 +35,5 @@
 - A day lasts a second. Time stops while the game is paused, or a page or a question is open.
 - The hand, the hammer and the sprinkler work while the game is paused.
 - Where one character shows two cells, it has a dot if either is coarse. Names and the hand hide dots.
+- Without color, a character shows the first of these that it has: the hand, a name, an impurity, the
+  ring, a hammer mark, a dot, a border.

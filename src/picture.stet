@@ -18,6 +18,8 @@ const frost = Tint { lightness: 0.45, a: -0.02, b: -0.09 }
 const ember = Tint { lightness: 0.65, a: 0.2, b: 0.12 }
 const blaze = Tint { lightness: 0.95, a: 0.04, b: 0.19 }
 
+const dot = '·'
+
 fn Tint.mix(self, other: Tint, share: F64) -> Tint {
   Tint {
     lightness: @lightness + (other.lightness - @lightness) * share,
@@ -92,27 +94,43 @@ fn is_rim_of_reach(shop: Workshop, spot: Spot) -> Bool {
   radius * (radius - 1) < grid.distance_squared(spot, shop.hand) <= radius * (radius + 1)
 }
 
-fn pixel(shop: Workshop, scale: Scale, x: Size, y: Size) -> Tint {
+// Hammered metal is checkered with these.
+fn checker(x: Size, y: Size) -> Tint {
+  if (x + y) % 2 == 0 { soot } else { chalk }
+}
+
+fn pixel(shop: Workshop, scale: Scale, x: Size, y: Size, mark: Tint) -> Tint {
   spot = scale.spot_at(x, y) else panic("the pixel is in the picture")
   id = shop.sheet.grain_at(spot) else return soot
 
   var tint = grain_tint(id).at_temperature(shop.temperatures.at(spot))
-  if shop.sheet.hammered[spot] {
-    tint = tint.mix(if (x + y) % 2 == 0 { soot } else { chalk }, 0.25)
-  }
-
+  if shop.sheet.hammered[spot] { tint = tint.mix(mark, 0.25) }
   if is_border(shop, scale, x, y, id) { tint = tint.mix(soot, 0.22) }
   if is_rim_of_reach(shop, spot) { tint = tint.mix(chalk, 0.55) }
   tint
 }
 
-// What a character shows on a terminal that has too few colors to tell grains apart.
-fn plain_glyph(shop: Workshop, scale: Scale, column: Size, row: Size) -> Char {
+// Draws one character in color: its two pixels, or a letter on a mix of them.
+fn paint(edit frame: Frame, shop: Workshop, scale: Scale, x: Size, row: Size, letter: Char?) {
+  // A light square and a dark one would cancel out in the mix, so there both pixels get the same.
+  lower_mark = checker(x, 2 * row + 1)
+  upper_mark = if letter is none { checker(x, 2 * row) } else { lower_mark }
+  upper = pixel(shop, scale, x, 2 * row, upper_mark)
+  lower = pixel(shop, scale, x, 2 * row + 1, lower_mark)
+  (ink, paper) = if letter is none { (upper, lower) } else { (soot, upper.mix(lower, 0.5)) }
+  frame.put(x, row, "{letter else '▀'}", Style { color: ink.color(), background: paper.color() })
+}
+
+// What a character shows on a terminal that has too few colors to tell grains apart. There's
+// room for one thing, so the player's own doings come first.
+fn plain_glyph(shop: Workshop, scale: Scale, column: Size, row: Size, has_dot: Bool) -> Char {
   (upper, lower) = scale.spots_behind(column, row)
   (some(upper_id), some(lower_id)) =
     (shop.sheet.grain_at(upper), shop.sheet.grain_at(lower)) else return '●'
 
   if is_rim_of_reach(shop, upper) or is_rim_of_reach(shop, lower) { return 'o' }
+  if shop.sheet.hammered[upper] or shop.sheet.hammered[lower] { return 'x' }
+  if has_dot { return dot }
   match (
     is_border(shop, scale, column, 2 * row, upper_id),
     is_border(shop, scale, column, 2 * row + 1, lower_id),
@@ -120,11 +138,7 @@ fn plain_glyph(shop: Workshop, scale: Scale, column: Size, row: Size) -> Char {
     (true, true) => '█'
     (true, false) => '▀'
     (false, true) => '▄'
-    (false, false) => if shop.sheet.hammered[upper] or shop.sheet.hammered[lower] {
-      'x'
-    } else {
-      ' '
-    }
+    (false, false) => ' '
   }
 }
 
@@ -164,38 +178,36 @@ fn add_names(edit lettering: Lettering, shop: Workshop, scale: Scale) {
   }
 }
 
-// Dots the metal that's still too coarse, on the edges that a commission asks for.
-fn add_dots(edit lettering: Lettering, sheet: Sheet, scale: Scale, edges: [Side]) {
+// The places of the dots, which mark metal that's still too coarse, on the edges that a commission
+// asks for.
+fn dotted_places(sheet: Sheet, scale: Scale, edges: [Side]) -> Set<(Int, Int)> {
+  var places = Set<(Int, Int)>()
   for spot in 0..grid.cell_count {
     is_coarse = sheet.cells[spot] is :metal(_) and not commissions.is_fine(sheet, spot)
     if is_coarse and edges.any(side => commissions.is_on_edge(spot, side)) {
-      lettering[scale.place_of(spot)] = '·'
+      places.add(scale.place_of(spot))
     }
   }
+
+  places
 }
 
 pub fn draw(edit frame: Frame, shop: Workshop, edges: [Side], has_color: Bool) {
   scale = Scale.fitting(frame.columns, frame.rows)
+  dots = dotted_places(shop.sheet, scale, edges)
   var lettering: Lettering = Map()
-  add_dots(edit lettering, shop.sheet, scale, edges)
   add_names(edit lettering, shop, scale)
   lettering[scale.place_of(shop.hand)] = '+'
 
   for row in 0..scale.height / 2 {
     for column in 0..scale.width {
-      letter = lettering.get((column, row))
-      if not has_color {
-        frame.put(column, row, "{letter else plain_glyph(shop, scale, column, row)}", Style {})
-        continue
+      (letter, has_dot) = (lettering.get((column, row)), dots.has((column, row)))
+      if has_color {
+        paint(edit frame, shop, scale, column, row, letter else if has_dot { dot } else { none })
+      } else {
+        glyph = letter else plain_glyph(shop, scale, column, row, has_dot)
+        frame.put(column, row, "{glyph}", Style {})
       }
-
-      upper = pixel(shop, scale, column, 2 * row)
-      lower = pixel(shop, scale, column, 2 * row + 1)
-      (ink, paper) = if letter is none { (upper, lower) } else { (soot, upper.mix(lower, 0.5)) }
-      frame.put(column, row, "{letter else '▀'}", Style {
-        color: ink.color(),
-        background: paper.color(),
-      })
     }
   }
 }

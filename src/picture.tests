@@ -48,7 +48,7 @@ test "every large grain wears its name" {
 }
 
 test "only the edge that's wanted is dotted" {
-  rows = drawn(Workshop.new(1), (52, 18), true, [:south]).lines()
+  rows = drawn(Workshop.new(1), (52, 18), each(true, false), [:south]).lines()
   for at, row in rows { expect row.contains("·") == (at >= 16) }
 }
 
