@@ -110,6 +110,16 @@ test "a knife is delivered once its edge is fine and it has cooled" {
   expect player.press("ny").contains("Commission 2 of 6")
 }
 
+test "the card asks for a new sheet once impurities have spoiled the edge" {
+  var player = Player {}
+  screen = player.press("s".repeat(8) + "a".repeat(13) + "iiiiiiiiiidd".repeat(14))
+  buried =
+    helpers.spots_where(spot => spot / 52 >= 32 and player.game.shop.sheet.cells[spot] is :impurity)
+  expect buried.size > 208 - 125
+  expect not screen.contains("Hammer along the edge") and screen.contains("Too many impurities")
+  expect player.press("ny").contains("Hammer along the edge")
+}
+
 expect [Side.north, :east, :south, :west].map(side => "{edge_name(side)}")
   == ["top", "right", "bottom", "left"]
 
