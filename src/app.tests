@@ -95,3 +95,19 @@ test "the screen follows each commission as its edges are refined, one at a time
     }
   }
 }
+
+test "each commission's advice can be followed, as impurities bury the sheet from one side" {
+  set_time_limit(120s)
+  side = each(Side.all)
+  var game = App.new(1), checked_at = 0
+  for _ in 0..2 { game.shop.change_reach() }
+  for spot in grid.spots()
+      .sorted_by(spot => -side.dx * grid.column(spot) - side.dy * grid.row(spot)) {
+    move_to(edit game.shop, spot)
+    while game.shop.sheet.cells[spot] is :metal(_) { game.shop.sprinkle() }
+    if game.shop.sheet.impurities < checked_at + 40 { continue }
+    checked_at = game.shop.sheet.impurities
+    for delivered in 0..6 { screens.check_commission(App { ..game, delivered }) }
+    if checked_at > 1150 { break }
+  }
+}

@@ -88,7 +88,25 @@ fn check_goal(frame: Frame, line: Size, goal: Goal, percent: Int, target: Int) {
   }
 }
 
+// Whether a perfect smith could still meet every goal. Each edge is given cells of metal until it
+// has enough, and the crystal gets all the rest.
+fn has_enough_metal(sheet: Sheet, goals: [(Goal, Int)]) -> Bool {
+  var spare = spots_where(spot => sheet.cells[spot] is :metal(_))
+  for (goal, target) in goals.filter(((goal, _)) => goal is not :crystal) {
+    size = spots_where(spot => goal.wants_fine(spot % 52, spot / 52)).size
+    var fine = 0
+    while 100 * fine / size < target {
+      at = spare.find_where(spot => goal.wants_fine(spot % 52, spot / 52)) else return false
+      _ = spare.swap_remove(at)
+      fine += 1
+    }
+  }
+
+  goals.all(((goal, target)) => goal is not :crystal or 100 * spare.size / 1872 >= target)
+}
+
 fn advice_for(game: App, goals: [(Goal, Int)]) -> Text {
+  if not has_enough_metal(game.shop.sheet, goals) { return "Too many impurities" }
   for (goal, target) in goals {
     if goal.percent(game.shop.sheet) < target {
       return if goal is :crystal { "Torch a big grain" } else { "Hammer along the edge" }
