@@ -29,7 +29,8 @@
 - A newborn has 5 to 9 cells. Smaller scraps of hammered metal heal without a birth.
 - Hammer marks stay on a cell, whichever grain it joins, until warmth heals them.
 - An impurity replaces a cell of metal, so impurities can bury a grain. They count against a
-  commission's percentage, and too many can put one out of reach until the sheet is melted down.
+  commission's percentage, and the card says so once they've left too little metal to finish it. It
+  only counts cells, so it doesn't notice when impurities have merely walled the metal in.
 - Delivering leaves the sheet and its city as they are. After the last commission, play goes on.
 - A new sheet has a new chronicle, and keeps the player's place in the commissions.
 - A day lasts a second. Time stops while the game is paused, or a page or a question is open.

@@ -121,13 +121,34 @@ pub fn Wish.is_granted(self, sheet: Sheet) -> Bool {
   @progress(sheet) >= @target()
 }
 
-pub type Verdict = unfinished | too_hot | accepted
+// The cells that count toward a wish.
+fn Wish.region(self) -> List<Spot> {
+  match self {
+    :fine_edge(side, _) => grid.spots().filter(spot => is_on_edge(spot, side))
+    :giant(_) => grid.spots()
+  }
+}
+
+fn Wish.cells_needed(self) -> Int { (@target() * @region().size).ceil_div(100) }
+
+// Impurities have left too little metal for some wish, or for all of them together. That takes it
+// that no cell can serve two wishes, so an order mustn't ask for two edges that share a corner.
+fn Commission.is_spoiled(self, sheet: Sheet) -> Bool {
+  @wishes.sum(wish => wish.cells_needed()) > cell_count - sheet.impurities or @wishes.any(wish => {
+    wish.region().count(spot => sheet.cells[spot] is :metal(_)) < wish.cells_needed()
+  })
+}
+
+pub type Verdict = spoiled | unfinished | too_hot | accepted
 
 pub fn Commission.judge(self, sheet: Sheet, temperatures: Heat) -> Verdict {
   // **Commissions are fair.**
   claim (result is :accepted) == @is_fulfilled(sheet, temperatures)
-  claim (result is :unfinished) == any wish in @wishes { not wish.is_met(sheet) }
+  claim (result is :spoiled | :unfinished) == any wish in @wishes { not wish.is_met(sheet) }
 
-  if not @wishes.all(wish => wish.is_granted(sheet)) { return :unfinished }
+  if not @wishes.all(wish => wish.is_granted(sheet)) {
+    return if @is_spoiled(sheet) { :spoiled } else { :unfinished }
+  }
+
   if growth.is_cold(temperatures.hottest()) { :accepted } else { :too_hot }
 }

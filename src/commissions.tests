@@ -47,7 +47,7 @@ test "nobody accepts a sheet that's unworked, or all impurities" {
   var sheet = Sheet.cast(48, edit rng)
   expect order_book.all(order => order.judge(sheet, Heat.new(20)) is :unfinished)
   for spot in 0..cell_count { sheet.add_impurity(spot) }
-  expect order_book.all(order => order.judge(sheet, Heat.new(20)) is :unfinished)
+  expect order_book.all(order => order.judge(sheet, Heat.new(20)) is :spoiled)
 }
 
 // Grain 0 has the last `area` cells, and impurities have the rest.
@@ -67,10 +67,12 @@ fn top(count: Size) -> List<Spot> { spots_where(spot => spot < count) }
 fn bottom(count: Size) -> List<Spot> { spots_where(spot => spot >= cell_count - count) }
 fn right(count: Size) -> List<Spot> { spots_where(spot => spot % 52 >= 48).last_items(count) }
 
-fn accepts(piece: Str, sheet: Sheet) -> Bool {
+fn verdict_on(piece: Str, sheet: Sheet) -> Verdict {
   order = order_book.first_where(each => each.piece.contains(piece)) else panic("it's in the book")
-  order.judge(sheet, Heat.new(20)) is :accepted
+  order.judge(sheet, Heat.new(20))
 }
+
+fn accepts(piece: Str, sheet: Sheet) -> Bool { verdict_on(piece, sheet) is :accepted }
 
 expect order_book.filter_map(order => order.piece.words().get(1))
   == ["knife", "gem", "sword", "turbine", "chisel", "mirror"]
@@ -97,4 +99,22 @@ test "the chisel needs 75% of the right edge, and 70% of the sheet" {
   expect not accepts("chisel", shattered(Sheet.single_crystal(), right(107)))
   expect accepts("chisel", shattered(with_giant(1311 + 108), right(108)))
   expect not accepts("chisel", shattered(with_giant(1310 + 108), right(108)))
+}
+
+test "an order is spoiled by the first impurity that it can't spare" {
+  (piece, buried) = each(
+    ("knife", bottom(208 - 124)),
+    ("sword", top(208 - 145)),
+    ("sword", bottom(208 - 145)),
+    ("chisel", right(144 - 107)),
+    ("chisel", spots_where(spot => spot % 52 < 48).first_items(1872 - 1310 - 108)),
+    ("mirror", top(1872 - 1815)),
+  )
+
+  var rng = random.new(1)
+  var sheet = Sheet.cast(48, edit rng)
+  for spot in buried[1..] { sheet.add_impurity(spot) }
+  expect verdict_on(piece, sheet) is :unfinished
+  sheet.add_impurity(buried[0])
+  expect verdict_on(piece, sheet) is :spoiled
 }

@@ -185,6 +185,7 @@ table edge_name(side: Side) -> Str {
 table advice(verdict: Verdict, wish: Wish) -> Str {
   :accepted   | _                => "Ready! Press Enter to deliver it."
   :too_hot    | _                => "Now make it all cold. Turn off the torch and furnace, and cool the hot spots."
+  :spoiled    | _                => "Too many impurities to finish this. Press n for a new sheet."
   :unfinished | :fine_edge(_, _) => "Hammer along the edge, and keep it gently warm."
   :unfinished | :giant(_)        => "Torch a big grain's border, or hammer its rivals."
 }
