@@ -173,6 +173,13 @@ test "the chronicle scrolls back to the founding" {
   expect player.press("\x1b[H").contains("48 founders")
 }
 
+test "the mirror's delivery can be read to its end" {
+  var player = Player {}
+  helpers.pass_days(edit player.game.shop, 100)
+  player.game.shop.record_delivery(order_book[5].piece)
+  expect player.press("\t").contains("bells.")
+}
+
 test "nothing happens to the sheet while the player reads" {
   var player = Player {}
   _ = player.press(each("\t", "\t\t", "?", "n") + "hit")
