@@ -180,6 +180,20 @@ test "the mirror's delivery can be read to its end" {
   expect player.press("\t").contains("bells.")
 }
 
+type Columns = Int where 30 <= it <= 100
+
+test "every word of the chronicle is on its page, at any width" (columns: Columns, piece: u8) {
+  var player = Player { session: ui.Session.new((columns, 120)) }
+  _ = player.press("ht")
+  helpers.pass_days(edit player.game.shop, 1)
+  player.game.shop.record_delivery(order_book[piece % order_book.size].piece)
+
+  town = player.game.shop.town
+  written = town.chronicle.map(entry => "Day {entry.day} {town.tell(entry.event)}").join(" ")
+  shown = player.press("\t").lines()[2..118].join(" ").replace("│", "")
+  expect shown.words().list().join(" ") == written
+}
+
 test "nothing happens to the sheet while the player reads" {
   var player = Player {}
   _ = player.press(each("\t", "\t\t", "?", "n") + "hit")
