@@ -38,3 +38,4 @@
 - Where one character shows two cells, it has a dot if either is coarse. Names and the hand hide dots.
 - Without color, a character shows the first of these that it has: the hand, a name, an impurity, the
   ring, a hammer mark, a dot, a border.
+- The news below the sheet cuts off an entry that's too long. The chronicle's page wraps it.

@@ -7,7 +7,7 @@ fn chronicle_page(city: Town) {
       "chronicle",
       city.chronicle.size,
       follows_end: true,
-      at => chronicle_line(city, city.chronicle[at]),
+      at => chronicle_line(city, city.chronicle[at], wraps: true),
     )
   })
 }

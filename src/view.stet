@@ -157,7 +157,7 @@ fn sheet_page(game: App, has_color: Bool) {
 
     ui.column(height: :fixed(news_rows), () => {
       for entry in game.shop.town.chronicle.last_items(news_rows) {
-        chronicle_line(game.shop.town, entry)
+        chronicle_line(game.shop.town, entry, wraps: false)
       }
     })
   })
@@ -235,11 +235,11 @@ table event_style(event: Event) -> Style {
   :founded(_) or :became_oldest(_, _) or :left_alone(_) => Style { color: :yellow }
 }
 
-fn chronicle_line(city: Town, entry: Entry) {
+fn chronicle_line(city: Town, entry: Entry, wraps: Bool) {
   date = Run { text: "Day {entry.day}  ", style: muted }
   ui.styled_text(
     [date, Run { text: city.tell(entry.event), style: event_style(entry.event) }],
-    wraps: false,
+    wraps: wraps,
   )
 }
 
