@@ -60,7 +60,7 @@ fn added_length(sheet: Sheet, spot: Spot, from: GrainId, to: GrainId) -> Int {
 // A cell is as it was, or else it's warm metal that has joined a grain which was beside it.
 pub spec fn stayed_or_joined(before: Sheet, after: Sheet, temperatures: Heat, spot: Spot) -> Bool {
   after.cells[spot] == before.cells[spot]
-    or (temperatures.at(spot) >= waking_point
+    or (temperatures.at(spot) >= 300
       and before.cells[spot] is :metal(_)
       and after.cells[spot] is :metal(_)
       and any side: Side {
@@ -101,7 +101,7 @@ pub spec fn stayed_or_was_born(
   spot: Spot,
 ) -> Bool {
   after.cells[spot] == before.cells[spot]
-    or (temperatures.at(spot) >= waking_point
+    or (temperatures.at(spot) >= 300
       and before.hammered[spot]
       and before.cells[spot] is :metal(_)
       and after.cells[spot] is :metal(id)
@@ -116,7 +116,7 @@ pub spec fn kept_mark_or_healed(
   spot: Spot,
 ) -> Bool {
   after.hammered[spot] == before.hammered[spot]
-    or (temperatures.at(spot) >= waking_point and not after.hammered[spot])
+    or (temperatures.at(spot) >= 300 and not after.hammered[spot])
 }
 
 // Lets warm, hammered metal heal. Where there's enough of it together, it heals as a fresh grain.

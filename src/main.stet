@@ -15,6 +15,20 @@ import ./workshop
 claim never uses sheet.Sheet.hammer except [workshop.Workshop.hammer]
 claim never uses workshop.Workshop.hammer except [view.handle_tool_keys]
 
+// The same goes for impurities and the sprinkler.
+claim never uses sheet.Sheet.add_impurity except [workshop.Workshop.sprinkle]
+claim never uses workshop.Workshop.sprinkle except [view.handle_tool_keys]
+
+// Only a step of time gives a cell to a grain, or heals a mark.
+claim never uses sheet.Sheet.join except [workshop.Workshop.step]
+claim never uses sheet.Sheet.give_birth except [workshop.Workshop.step]
+claim never uses sheet.Sheet.heal except [workshop.Workshop.step]
+
+// Only the player's keys deliver a commission, and only the question can melt a city down.
+claim never uses App.deliver except [view.handle_sheet_keys]
+claim never uses App.melt_down except [view.melt_dialog]
+claim never uses workshop.Workshop.new except [App.new, App.melt_down]
+
 // Heat, cool and hammer a city of crystal grains.
 data Options is cli.Cli {
   seed: Int?,  // cast the same sheet each time
