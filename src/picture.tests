@@ -105,10 +105,8 @@ test "a name is written only on the grain that has it" {
 
 // The color that each cell is drawn in, leaving out those that are written over.
 fn colors_of(shop: Workshop) -> Map<Spot, tui.Color> {
-  var frame = Frame.new((52, 18)), found = Map<Spot, tui.Color>()
-  draw(edit frame, shop, [], true)
-  for row, runs in frame.runs() {
-    letters = runs.flat_map(run => run.text.char_list().map(letter => (letter, run.style)))
+  var found = Map<Spot, tui.Color>()
+  for row, letters in characters_of(shop, 52, true, []) {
     for column, (letter, style) in letters {
       if letter != '▀' { continue }
       found[104 * row + column] = style.color
