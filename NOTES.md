@@ -1,11 +1,15 @@
 # Notes
 
 ## Open questions
+- Should "one enormous crystal" have to be in one piece? Here it's one grain's whole area. A player
+  can hammer a band across the giant, leaving halves of 47% each, and the turbine's 75% is accepted.
+  The alternative is to count only the largest piece, which would make those commissions harder.
 - SPEC.md says that heat and border length govern which grain a cell joins. In real metal, hammering
   also pushes borders along. Here it doesn't: it only lets fresh grains be born.
 - SPEC.md gives no way to remove an impurity, so they stay for good, and the player can start a
   fresh sheet.
-- SPEC.md doesn't ask for saving, so a city lasts until the program ends.
+- SPEC.md doesn't ask for saving, so a city lasts until the program ends. `q` ends it without asking,
+  and sits beside the keys that move the hand. It could ask first, as `n` does.
 - SPEC.md gives no numbers for the commissions, an edge, a fine grain or the tools' reach. Those in
   README.md are our choice.
 
@@ -23,10 +27,12 @@
 
 ## Other rules
 - The sheet is 52 by 36 cells on any terminal, and is scaled to fit. Its edges don't wrap around.
+  Below 80 by 24, the picture leaves out some rows and columns of cells.
 - Cells are neighbors if they share a side. Shared corners count only toward a border's length.
 - Grains that are born on the same day, such as the 48 founders, rank in age by their order of birth.
 - A grain that's cut in two is still one citizen, with one area.
-- A newborn has 5 to 9 cells. Smaller scraps of hammered metal heal without a birth.
+- A newborn has 5 to 9 cells, from one square of nine, and one may touch the rest only at a corner.
+  Smaller scraps of hammered metal heal without a birth.
 - Hammer marks stay on a cell, whichever grain it joins, until warmth heals them.
 - An impurity replaces a cell of metal, so impurities can bury a grain. They count against a
   commission's percentage, and the card says so once they've left too little metal to finish it. It
@@ -37,5 +43,5 @@
 - The hand, the hammer and the sprinkler work while the game is paused.
 - Where one character shows two cells, it has a dot if either is coarse. Names and the hand hide dots.
 - Without color, a character shows the first of these that it has: the hand, a name, an impurity, the
-  ring, a hammer mark, a dot, a border.
+  ring, a hammer mark, a dot, a border. Heat shows only as the temperature under the hand.
 - The news below the sheet cuts off an entry that's too long. The chronicle's page wraps it.

@@ -47,28 +47,34 @@ twice to turn the furnace off, and press Enter once the sheet has cooled.
   impurity. That anything does move, and how readily, is only tested.
 - **The tools.** A new sheet has no hammer marks. Only the hammer makes them, and it marks exactly the
   cells within its reach. A mark stays until its cell is warm. The sprinkler can only add impurities,
-  and only within reach. Only the code for the tools' keys swings the hammer, but which key does what
-  is only tested.
+  and only within reach. Only the code for the tools' keys swings the hammer or sprinkles, but which
+  key does what is only tested.
 - **Commissions.** A commission is accepted exactly when every cell is cold and each of its wishes is
-  met, by a true count of the largest grain's cells or of the fine cells in an edge's four rows or
-  columns. Its percentages are those counts, rounded down. Only a delivery brings the next commission,
-  and it leaves the sheet as it is. That the wishes are those in the table above is only tested.
+  met, by a true count of the largest grain's cells, whether or not they touch, or of the fine cells in
+  an edge's four rows or columns. Its percentages are those counts, rounded down. Only a delivery brings
+  the next commission, and it leaves the sheet as it is. That the wishes are those in the table above is
+  only tested.
 - **The town.** Its citizens are exactly the grains on the sheet, and a lost grain never comes back.
   After the founding, the chronicle gains one birth for each grain that appears, one loss for each that
   vanishes, and no other births or losses. No entry is ever changed. Nobody alive was born before the
   town's oldest survivor. The rest of what the chronicle says is only tested.
+- **The city lasts.** Only the code for the question "Melt the city down?" casts a new sheet during a
+  game. That it waits for `y` is only tested.
 
 The proofs stop short of the screen, and they cover only calls that finish without a panic.
 
 ## What's only tested
 - A cell's own heat sets its odds of moving and healing, and no direction is favored. Borders prefer
   to shorten, large grains absorb small ones, and impurities hold borders back. Warm hammered metal
-  gives birth, to grains of 5 to 9 cells that lie together.
+  gives birth, to grains of 5 to 9 cells from one square of nine.
 - Each commission accepts the least work that the table asks for, and refuses one cell less. All six
   can be delivered from one sheet, which a simple player does on three seeds.
+- The card calls a commission spoiled exactly when impurities have left too few cells of metal for it.
 - The chronicle's days, ages, parents, fates and deliveries, and whom it announces as the oldest.
 - The commission's card, the dots, the sidebar, the census and the news agree with the cells and the
   chronicle, on a screen of 80 columns. Names, colors, the hand and its ring are on the right cells.
+  Hammer marks show among the dots, and so do impurities and the ring on a terminal without color. The
+  chronicle's page has every word of each entry.
 - The flow of heat, the reach of the torch and the water, the names and the keys.
 
 Indexes, arithmetic and the range of temperatures are checked at run time where they aren't proved.
