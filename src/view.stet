@@ -30,6 +30,9 @@ table movement_keys(side: Side) -> (Key, Key) {
 
 // This runs again after every key or timer, so the state may change only inside a handler.
 pub fn show(edit game: App, has_color: Bool) {
+  // No key starts a whole game afresh, which would lose the city without the question.
+  claim never uses App.new
+
   title_bar(game.shop)
   match game.page {
     :sheet => sheet_page(game, has_color)
