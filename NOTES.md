@@ -31,7 +31,7 @@
 - Cells are neighbors if they share a side. Shared corners count only toward a border's length.
 - Grains that are born on the same day, such as the 48 founders, rank in age by their order of birth.
 - A grain that's cut in two is still one citizen, with one area.
-- A newborn has 5 to 9 cells, from one square of nine, and one may touch the rest only at a corner.
+- A newborn has 5 to 9 cells, from one square of nine, and some may touch the rest only at a corner.
   Smaller scraps of hammered metal heal without a birth.
 - Hammer marks stay on a cell, whichever grain it joins, until warmth heals them.
 - An impurity replaces a cell of metal, so impurities can bury a grain. They count against a
