@@ -12,11 +12,15 @@ fn App.set_furnace(edit self, setting: Furnace) {
   while @shop.furnace != setting { @shop.turn_furnace() }
 }
 
+fn App.cool(edit self) {
+  @set_furnace(:off)
+  while not growth.is_cold(@shop.temperatures.hottest()) { @advance() }
+}
+
 // The screen has to tell the truth about work that's hot, work that's ready, and the next order.
 fn App.cool_and_deliver(edit self) {
   screens.check_commission(self)
-  @set_furnace(:off)
-  while not growth.is_cold(@shop.temperatures.hottest()) { @advance() }
+  @cool()
   screens.check_commission(self)
   @deliver()
   screens.check_commission(self)
@@ -110,4 +114,28 @@ test "each commission's advice can be followed, as impurities bury the sheet fro
     for delivered in 0..6 { screens.check_commission(App { ..game, delivered }) }
     if checked_at > 1150 { break }
   }
+}
+
+// Grows a giant, and then hammers a narrow band down the middle of the sheet and warms it.
+fn with_giant_cut_in_two() -> App {
+  var game = App.new(4)
+  game.grow_giant(95)
+  game.cool()
+  for _ in 0..2 { game.shop.change_reach() }
+  for row in 0..grid.height {
+    move_to(edit game.shop, row * grid.width + 26)
+    game.shop.hammer()
+  }
+
+  game.set_furnace(:warm)
+  pass_days(edit game.shop, 15)
+  game.cool()
+  game
+}
+
+test "the aviator refuses a giant that has been hammered in two" {
+  var game = App { ..with_giant_cut_in_two(), delivered: 3 }
+  expect game.shop.sheet.areas.any((_, area) => area >= 1404)
+  game.cool_and_deliver()
+  expect game.delivered == 3
 }

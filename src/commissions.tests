@@ -118,3 +118,52 @@ test "an order is spoiled by the first impurity that it can't spare" {
   sheet.add_impurity(buried[0])
   expect verdict_on(piece, sheet) is :spoiled
 }
+
+fn columns(first: Int, last: Int) -> List<Spot> { spots_where(spot => first <= spot % 52 <= last) }
+
+// A band from top to bottom, whose halves meet only at a corner. So do the two sides of it.
+fn stepped_band() -> List<Spot> {
+  spots_where(spot => spot % 52 == if spot / 52 <= 17 { 26 } else { 27 })
+}
+
+// Grain 1 has these cells, and grain 0 has the rest.
+fn cut_by(spots: [Spot]) -> Sheet {
+  var sheet = Sheet.single_crystal()
+  plant_grain(edit sheet, spots)
+  sheet
+}
+
+fn crystal_percent(sheet: Sheet) -> Int { Wish.giant(1).progress(sheet) }
+
+test "a crystal that's cut in two counts as its larger piece, until one cell joins them" {
+  var sheet = cut_by(columns(26, 26))
+  expect sheet.area(0) == 1836 and crystal_percent(sheet) == 50
+  expect accepts("gem", sheet) and verdict_on("turbine", sheet) is :unfinished
+
+  sheet.join(52 * each(0..36) + 26, :west)
+  expect crystal_percent(sheet) == 98 and accepts("mirror", sheet)
+}
+
+test "a shared corner doesn't join two pieces" {
+  sheet = cut_by(stepped_band())
+  expect crystal_percent(sheet) == 50 and verdict_on("turbine", sheet) is :unfinished
+}
+
+test "the largest piece counts, even if another citizen is larger" {
+  var sheet = cut_by(columns(15, 35))
+  for spot in 15..=21 { sheet.add_impurity(spot) }
+  expect crystal_percent(sheet) == 40 and accepts("gem", sheet)
+  sheet.add_impurity(22)
+  expect crystal_percent(sheet) == 39 and verdict_on("gem", sheet) is :unfinished
+}
+
+test "the chisel is refused if its edge is fine but its crystal is cut" {
+  sheet = shattered(cut_by(columns(24, 24)), columns(48, 51))
+  expect order_book[4].wishes.map(wish => wish.progress(sheet)) == [100, 46]
+  expect verdict_on("chisel", sheet) is :unfinished
+}
+
+test "a grain of two small pieces is fine only if its whole area is" {
+  expect is_fine(cut_by(top(10) + bottom(10)), 0)
+  expect not is_fine(cut_by(top(15) + bottom(15)), 0)
+}
