@@ -2,6 +2,7 @@
 import ./grid { Side, Spot, cell_count }
 import ./growth
 import ./heat { Heat }
+import ./pieces { hang_together }
 import ./sheet { GrainId, Sheet }
 
 // An edge is the strip of this many cells along one side.
@@ -14,7 +15,7 @@ pub type Percent = Int where 1 <= it <= 100
 
 pub type Wish =
   | fine_edge(Side, Percent)  // fine grains cover this much of an edge
-  | giant(Percent)            // one grain covers this much of the sheet
+  | giant(Percent)            // one piece of one grain covers this much of the sheet
 
 pub data Commission { piece: Text, wishes: List<Wish> }
 
@@ -63,7 +64,9 @@ spec fn fine_cells(sheet: Sheet, side: Side) -> Int {
 spec fn Wish.is_met(self, sheet: Sheet) -> Bool {
   match self {
     :fine_edge(side, percent) => 100 * fine_cells(sheet, side) >= percent * edge_size(side)
-    :giant(percent) => any id: GrainId { 100 * cells_of(sheet, id) >= percent * 52 * 36 }
+    :giant(percent) => any spots: List<Spot> {
+      hang_together(sheet.cells, spots) and 100 * spots.size >= percent * 52 * 36
+    }
   }
 }
 
@@ -101,8 +104,15 @@ pub fn Wish.target(self) -> Percent {
 pub fn Wish.progress(self, sheet: Sheet) -> Int {
   claim if self is :fine_edge(side, _) { result == 100 * fine_cells(sheet, side) / edge_size(side) }
   claim if self is :giant(_) {
-    (any id: GrainId { result == 100 * cells_of(sheet, id) / cell_count })
-      and every id: GrainId { result >= 100 * cells_of(sheet, id) / cell_count }
+    any spots: List<Spot> {
+      hang_together(sheet.cells, spots) and result == 100 * spots.size / cell_count
+    }
+  }
+
+  claim if self is :giant(_) {
+    every spots: List<Spot> {
+      if hang_together(sheet.cells, spots) { result >= 100 * spots.size / cell_count }
+    }
   }
 
   match self {

@@ -1,5 +1,6 @@
 import random
-import ./helpers { plant_grain, spots_where }
+import ./helpers { Stroke, painted, plant_grain, spots_where }
+import ./screens
 
 // Plants grains of 4 rows by `columns` along the bottom, from the left.
 fn with_bottom_grains(count: Size, columns: Size) -> Sheet {
@@ -166,4 +167,13 @@ test "the chisel is refused if its edge is fine but its crystal is cut" {
 test "a grain of two small pieces is fine only if its whole area is" {
   expect is_fine(cut_by(top(10) + bottom(10)), 0)
   expect not is_fine(cut_by(top(15) + bottom(15)), 0)
+}
+
+test "however a sheet is cut up, its crystal is its largest piece" (strokes: [Stroke; 8]) {
+  sheet = painted(strokes)
+  largest = screens.count_largest_piece(sheet)
+  expect crystal_percent(sheet) == 100 * largest / 1872
+  for (piece, least) in [("gem", 749), ("turbine", 1404), ("mirror", 1816)] {
+    expect accepts(piece, sheet) == (largest >= least)
+  }
 }

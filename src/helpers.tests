@@ -1,5 +1,5 @@
 // Ways for tests to lay out a sheet by hand, to move about on it, and to let time pass.
-import ./grid { Spot }
+import ./grid { Side, Spot }
 import ./sheet { Sheet }
 import ./workshop { Workshop }
 
@@ -8,6 +8,29 @@ pub fn spots_where(is_chosen: fn(Spot) -> Bool) -> List<Spot> { grid.spots().fil
 pub fn plant_grain(edit sheet: Sheet, spots: [Spot]) {
   for spot in spots { sheet.hammer(spot) }
   sheet.give_birth(spots)
+}
+
+// A line of cells from one spot to the sheet's edge. It's diagonal if its two sides are at right
+// angles. Few kinds of cell, so that strokes often cut a grain or join up with one.
+pub data Stroke { start: Spot, heading: (Side, Side), is_two_way: Bool, paint: Paint }
+pub type Paint = first_grain | second_grain | third_grain | impurity
+
+fn Stroke.covers(self, spot: Spot) -> Bool {
+  dx = (@heading.0.dx + @heading.1.dx).sign()
+  dy = (@heading.0.dy + @heading.1.dy).sign()
+  (x, y) = (grid.column(spot) - grid.column(@start), grid.row(spot) - grid.row(@start))
+  steps = max(x.abs(), y.abs())
+  (x, y) == (steps * dx, steps * dy) or (@is_two_way and (-x, -y) == (steps * dx, steps * dy))
+}
+
+// A sheet of the first grain, with each stroke painted over those before it.
+pub fn painted(strokes: [Stroke]) -> Sheet {
+  paints = grid.spots().map(spot => strokes.last_where(stroke => stroke.covers(spot))?.paint)
+  var sheet = Sheet.single_crystal()
+  plant_grain(edit sheet, spots_where(spot => paints[spot] == :second_grain))
+  plant_grain(edit sheet, spots_where(spot => paints[spot] == :third_grain))
+  for spot in spots_where(spot => paints[spot] == :impurity) { sheet.add_impurity(spot) }
+  sheet
 }
 
 pub fn pass_days(edit shop: Workshop, days: Size) {

@@ -4,7 +4,7 @@ import extra/term_ui as ui
 import extra/tui { Frame }
 import ./app { App }
 import ./helpers { spots_where }
-import ./sheet { Sheet }
+import ./sheet { Cell, Sheet }
 import ./view
 
 fn frame_of(take game: App, rows: Size = 24) -> Frame {
@@ -27,6 +27,29 @@ fn count_areas(sheet: Sheet) -> Map<Int, Int> {
 
   areas
 }
+
+// The size of the largest group of metal cells. Each cell starts with its own label, and joined
+// neighbors take the lower of their two until nothing changes.
+fn largest_group(sheet: Sheet, are_joined: fn(Cell, Cell) -> Bool) -> Int {
+  metal = spots_where(spot => sheet.cells[spot] is :metal(_))
+  across = metal.filter(spot => spot % 52 < 51).map(spot => (spot, spot + 1))
+  down = metal.filter(spot => spot / 52 < 35).map(spot => (spot, spot + 52))
+  joints = (across + down).filter(((a, b)) => are_joined(sheet.cells[a], sheet.cells[b]))
+
+  var labels = List.filled_by(1872, spot => Int(spot))
+  while joints.any(((a, b)) => labels[a] != labels[b]) {
+    for (a, b) in joints {
+      labels[a] = min(labels[a], labels[b])
+      labels[b] = labels[a]
+    }
+  }
+
+  var sizes = Map<Int, Int>()
+  for spot in metal { sizes.increment(labels[spot]) }
+  sizes.values().max() else 0
+}
+
+pub fn count_largest_piece(sheet: Sheet) -> Int { largest_group(sheet, (a, b) => a == b) }
 
 table Goal | label: Str {
   top      | "Fine top edge"
@@ -54,8 +77,8 @@ fn Goal.wants_fine(self, column: Int, row: Int) -> Bool {
 }
 
 fn Goal.percent(self, sheet: Sheet) -> Int {
+  if self is :crystal { return 100 * count_largest_piece(sheet) / 1872 }
   areas = count_areas(sheet)
-  if self is :crystal { return 100 * (areas.values().max() else 0) / 1872 }
   edge = spots_where(spot => @wants_fine(spot % 52, spot / 52))
   100 * edge.count(spot => sheet.cells[spot] is :metal(id) and areas[id] <= 20) / edge.size
 }
