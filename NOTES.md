@@ -1,9 +1,6 @@
 # Notes
 
 ## Open questions
-- Should "one enormous crystal" have to be in one piece? Here it's one grain's whole area. A player
-  can hammer a band across the giant, leaving halves of 47% each, and the turbine's 75% is accepted.
-  The alternative is to count only the largest piece, which would make those commissions harder.
 - SPEC.md says that heat and border length govern which grain a cell joins. In real metal, hammering
   also pushes borders along. Here it doesn't: it only lets fresh grains be born.
 - SPEC.md gives no way to remove an impurity, so they stay for good, and the player can start a
@@ -22,7 +19,8 @@
 4. **Impurities pin.** They never move or vanish, and they hold borders back.
 5. **The chronicle is true.** Each birth and each loss is recorded once, nobody who is lost comes
    back, and nobody alive is older than the oldest survivor.
-6. **Commissions are fair.** Work is accepted exactly when it's what was asked for.
+6. **Commissions are fair.** Work is accepted exactly when it's cold and is what was asked for, and one
+   crystal means one piece.
 7. **The screen doesn't mislead.** What it shows of a commission or a citizen is true of the sheet.
 
 ## Other rules
@@ -30,7 +28,8 @@
   Below 80 by 24, the picture leaves out some rows and columns of cells.
 - Cells are neighbors if they share a side. Shared corners count only toward a border's length.
 - Grains that are born on the same day, such as the 48 founders, rank in age by their order of birth.
-- A grain that's cut in two is still one citizen, with one area.
+- A grain that's cut in two is still one citizen. The census, the sidebar, the chronicle and whether
+  it's fine all go by its whole area.
 - A newborn has 5 to 9 cells, from one square of nine, and some may touch the rest only at a corner.
   Smaller scraps of hammered metal heal without a birth.
 - Hammer marks stay on a cell, whichever grain it joins, until warmth heals them.

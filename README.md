@@ -24,9 +24,11 @@ It's meant for a terminal of at least 80 by 24 with 256 colors. With fewer color
 | `p`, `n`, `?`, `q` | Pause, start a new sheet, get help, quit |
 
 An edge is the four rows or columns along one side, and a cell there is fine if its grain has at most
-20 cells. The patrons come in this order, and each asks for at least this much:
+20 cells. One crystal is the largest piece on the sheet, whoever it belongs to. A piece is cells of one
+grain that are joined by shared sides, and not by corners or impurities. The patrons come in this
+order, and each asks for at least this much:
 
-| Piece | Fine edges | One crystal |
+| Commission | Fine edges | One crystal |
 |-|-|-|
 | Knife | 60% of the bottom | |
 | Gem | | 40% of the sheet |
@@ -50,10 +52,9 @@ twice to turn the furnace off, and press Enter once the sheet has cooled.
   and only within reach. Only the code for the tools' keys swings the hammer or sprinkles, but which
   key does what is only tested.
 - **Commissions.** A commission is accepted exactly when every cell is cold and each of its wishes is
-  met, by a true count of the largest grain's cells, whether or not they touch, or of the fine cells in
-  an edge's four rows or columns. Its percentages are those counts, rounded down. Only a delivery brings
-  the next commission, and it leaves the sheet as it is. That the wishes are those in the table above is
-  only tested.
+  met, by a true count of the largest piece's cells, or of the fine cells in an edge's four rows or
+  columns. Its percentages are those counts, rounded down. Only a delivery brings the next commission,
+  and it leaves the sheet as it is. That the wishes are those in the table above is only tested.
 - **The town.** Its citizens are exactly the grains on the sheet, and a lost grain never comes back.
   After the founding, the chronicle gains one birth for each grain that appears, one loss for each that
   vanishes, and no other births or losses. No entry is ever changed. Nobody alive was born before the

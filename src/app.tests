@@ -2,7 +2,7 @@
 import random
 import ./grid { Spot }
 import ./growth
-import ./helpers { move_to, pass_days }
+import ./helpers { move_to, pass_days, spots_where }
 import ./screens
 import ./sheet { Sheet }
 import ./town { Event }
@@ -116,26 +116,33 @@ test "each commission's advice can be followed, as impurities bury the sheet fro
   }
 }
 
-// Grows a giant, and then hammers a narrow band down the middle of the sheet and warms it.
+// Grows a giant, and then hammers, warms and cools the middle column until it has no cell there.
 fn with_giant_cut_in_two() -> App {
   var game = App.new(4)
   game.grow_giant(95)
   game.cool()
-  for _ in 0..2 { game.shop.change_reach() }
-  for row in 0..grid.height {
-    move_to(edit game.shop, row * grid.width + 26)
-    game.shop.hammer()
+  giant = game.shop.sheet.areas.keys().max_by(id => game.shop.sheet.area(id))
+  for _ in 0..20 {
+    bridges =
+      spots_where(spot => grid.column(spot) == 26 and game.shop.sheet.grain_at(spot) == giant)
+    if bridges.is_empty() { break }
+    for spot in bridges {
+      move_to(edit game.shop, spot)
+      game.shop.hammer()
+    }
+
+    game.set_furnace(:warm)
+    pass_days(edit game.shop, 4)
+    game.cool()
   }
 
-  game.set_furnace(:warm)
-  pass_days(edit game.shop, 15)
-  game.cool()
   game
 }
 
 test "the aviator refuses a giant that has been hammered in two" {
   var game = App { ..with_giant_cut_in_two(), delivered: 3 }
   expect game.shop.sheet.areas.any((_, area) => area >= 1404)
+  expect screens.count_largest_piece(game.shop.sheet) < 1404
   game.cool_and_deliver()
   expect game.delivered == 3
 }

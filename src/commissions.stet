@@ -121,7 +121,7 @@ pub fn Wish.progress(self, sheet: Sheet) -> Int {
       prove edge.count(spot => is_fine(sheet, spot)) == fine_cells(sheet, side)
       100 * edge.count(spot => is_fine(sheet, spot)) / edge.size
     }
-    :giant(_) => 100 * (sheet.areas.values().max() else 0) / cell_count
+    :giant(_) => 100 * pieces.largest(sheet.cells).size / cell_count
   }
 }
 

@@ -1,5 +1,6 @@
 // Which cells hang together. A grain that's been cut is still one citizen, but has several pieces.
-import ./grid { Spot, cell_count }
+import graph
+import ./grid { Side, Spot, cell_count }
 import ./sheet { Cell }
 
 // This has its own numbers, so that a slip in grid can't change it too.
@@ -16,4 +17,101 @@ pub spec fn hang_together(cells: [Cell], spots: [Spot]) -> Bool {
       and (every earlier in 0..at { spots[earlier] != spot })
       and (at == 0 or any earlier in 0..at { share_a_side(spots[earlier], spot) })
   }
+}
+
+// No other cell of its grain shares a side with one of these.
+spec fn is_whole(cells: [Cell], piece: [Spot]) -> Bool {
+  cells.size == cell_count and every spot in piece {
+    every other: Spot {
+      if share_a_side(spot, other) and cells[other] == cells[spot] { piece.has(other) }
+    }
+  }
+}
+
+fn joined_neighbors(cells: [Cell], spot: Spot) -> List<Spot> {
+  require cells.size == cell_count
+  claim every other: Spot {
+    result.has(other) == (share_a_side(spot, other) and cells[other] == cells[spot])
+  }
+
+  Side.all
+    .filter_map(side => grid.neighbor(spot, side))
+    .filter(other => cells[other] == cells[spot])
+}
+
+fn piece_at(cells: [Cell], start: Spot) -> List<Spot> {
+  require cells.size == cell_count and cells[start] is :metal(_)
+  claim result.has(start) and hang_together(cells, result) and is_whole(cells, result)
+
+  piece = graph.reachable([start], spot => joined_neighbors(cells, spot)).keys()
+  prove every spot in piece {
+    every other in joined_neighbors(cells, spot) { piece.has(other) }
+  }
+
+  piece
+}
+
+// Cells that hang together can't reach beyond the piece that they start in.
+proof fn stays_in_piece(cells: [Cell], piece: [Spot], spots: [Spot], at: Int) {
+  require is_whole(cells, piece) and hang_together(cells, spots)
+  require 0 <= at < spots.size and piece.has(spots[0])
+  claim piece.has(spots[at])
+  decreases at
+
+  prove every earlier in 0..at { piece.has(spots[earlier]) } by {
+    stays_in_piece(cells, piece, spots, earlier)
+  }
+}
+
+proof fn fits_in_piece(cells: [Cell], piece: [Spot], spots: [Spot]) {
+  require is_whole(cells, piece) and hang_together(cells, spots)
+  require spots.size > 0 and piece.has(spots[0])
+  claim spots.size <= piece.size
+
+  prove every at in 0..spots.size { piece.has(spots[at]) } by {
+    stays_in_piece(cells, piece, spots, at)
+  }
+
+  pigeonhole(spots, spot => spot, piece)
+}
+
+// The cells of the largest piece, whoever it belongs to. There are none if there's no metal.
+pub fn largest(cells: [Cell]) -> List<Spot> {
+  require cells.size == cell_count
+  claim hang_together(cells, result)
+  claim every spots: List<Spot> {
+    if hang_together(cells, spots) { spots.size <= result.size }
+  }
+
+  var best = List<Spot>(), is_counted = List.filled(cell_count, false)
+  for start in 0..cell_count {
+    invariant hang_together(cells, best)
+    invariant every spot in 0..start { is_counted[spot] or cells[spot] is :impurity }
+    invariant every spots: List<Spot> {
+      if hang_together(cells, spots) and spots.size > best.size { not is_counted[spots[0]] }
+    }
+
+    if is_counted[start] or cells[start] is :impurity { continue }
+    piece = piece_at(cells, start)
+    prove every spots: List<Spot> {
+      if hang_together(cells, spots) and spots.size > 0 and piece.has(spots[0]) {
+        spots.size <= piece.size
+      }
+    } by {
+      fits_in_piece(cells, piece, spots)
+    }
+
+    spec was_counted = is_counted
+    for done, spot in piece {
+      invariant every other: Spot {
+        is_counted[other] == (was_counted[other] or piece[..done].has(other))
+      }
+
+      is_counted[spot] = true
+    }
+
+    if piece.size > best.size { best = piece }
+  }
+
+  best
 }
