@@ -30,6 +30,8 @@
 - Grains that are born on the same day, such as the 48 founders, rank in age by their order of birth.
 - A grain that's cut in two is still one citizen. The census, the sidebar, the chronicle and whether
   it's fine all go by its whole area.
+- When a crystal is the first unmet wish, and some citizen has enough cells for it in all, the card
+  says that the crystal has to be in one piece.
 - A newborn has 5 to 9 cells, from one square of nine, and some may touch the rest only at a corner.
   Smaller scraps of hammered metal heal without a birth.
 - Hammer marks stay on a cell, whichever grain it joins, until warmth heals them.

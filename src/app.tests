@@ -146,3 +146,8 @@ test "the aviator refuses a giant that has been hammered in two" {
   game.cool_and_deliver()
   expect game.delivered == 3
 }
+
+// A game whose sheet was laid out by hand, and is cold.
+pub fn with_cold_sheet(sheet: Sheet, delivered: Size) -> App {
+  App { shop: workshop.with_cold_sheet(sheet), delivered, seeds: random.new(1) }
+}

@@ -141,6 +141,13 @@ fn Wish.region(self) -> List<Spot> {
 
 fn Wish.cells_needed(self) -> Int { (@target() * @region().size).ceil_div(100) }
 
+// Some citizen has enough cells in all for the crystal that's wished for, but no piece has.
+pub fn Wish.is_in_pieces(self, sheet: Sheet) -> Bool {
+  :giant(_) = self else return false
+  needed = @cells_needed()
+  sheet.areas.any((_, area) => area >= needed) and not @is_granted(sheet)
+}
+
 // Impurities have left too little metal for some wish, or for all of them together. That takes it
 // that no cell can serve two wishes, so an order mustn't ask for two edges that share a corner.
 fn Commission.is_spoiled(self, sheet: Sheet) -> Bool {

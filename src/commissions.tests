@@ -1,4 +1,5 @@
 import random
+import ./app { App }
 import ./helpers { Stroke, painted, plant_grain, spots_where }
 import ./screens
 
@@ -68,9 +69,16 @@ fn top(count: Size) -> List<Spot> { spots_where(spot => spot < count) }
 fn bottom(count: Size) -> List<Spot> { spots_where(spot => spot >= cell_count - count) }
 fn right(count: Size) -> List<Spot> { spots_where(spot => spot % 52 >= 48).last_items(count) }
 
+fn place_in_book(piece: Str) -> Size {
+  order_book.find_where(order => order.piece.contains(piece)) else panic("it's in the book")
+}
+
 fn verdict_on(piece: Str, sheet: Sheet) -> Verdict {
-  order = order_book.first_where(each => each.piece.contains(piece)) else panic("it's in the book")
-  order.judge(sheet, Heat.new(20))
+  order_book[place_in_book(piece)].judge(sheet, Heat.new(20))
+}
+
+fn card_for(piece: Str, sheet: Sheet) -> Text {
+  screens.card_text(app.with_cold_sheet(sheet, place_in_book(piece)))
 }
 
 fn accepts(piece: Str, sheet: Sheet) -> Bool { verdict_on(piece, sheet) is :accepted }
@@ -145,6 +153,19 @@ test "a crystal that's cut in two counts as its larger piece, until one cell joi
   expect crystal_percent(sheet) == 98 and accepts("mirror", sheet)
 }
 
+test "the card asks for one piece, though a cut grain is still one citizen" {
+  sheet = cut_by(columns(26, 26))
+  expect card_for("gem", sheet).contains("50/40%") and card_for("gem", sheet).contains("Ready!")
+  expect card_for("turbine", sheet).contains("50/75%")
+  expect card_for("turbine", sheet).contains("has to be in one piece")
+  screens.check_town(app.with_cold_sheet(sheet, delivered: 0))
+}
+
+test "it asks for one piece only once a citizen has enough cells in all" {
+  expect card_for("turbine", cut_by(columns(20, 32))).contains("one piece")  // 1,404 cells
+  expect card_for("turbine", cut_by(columns(20, 32) + top(1))).contains("Torch a big grain")
+}
+
 test "a shared corner doesn't join two pieces" {
   sheet = cut_by(stepped_band())
   expect crystal_percent(sheet) == 50 and verdict_on("turbine", sheet) is :unfinished
@@ -162,6 +183,11 @@ test "the chisel is refused if its edge is fine but its crystal is cut" {
   sheet = shattered(cut_by(columns(24, 24)), columns(48, 51))
   expect order_book[4].wishes.map(wish => wish.progress(sheet)) == [100, 46]
   expect verdict_on("chisel", sheet) is :unfinished
+  expect card_for("chisel", sheet).contains(each("100/75%", "46/70%", "one piece"))
+}
+
+test "the chisel's coarse edge gets the advice before its cut crystal" {
+  expect card_for("chisel", cut_by(columns(24, 24))).contains("Hammer along the edge")
 }
 
 test "a grain of two small pieces is fine only if its whole area is" {
@@ -176,4 +202,8 @@ test "however a sheet is cut up, its crystal is its largest piece" (strokes: [St
   for (piece, least) in [("gem", 749), ("turbine", 1404), ("mirror", 1816)] {
     expect accepts(piece, sheet) == (largest >= least)
   }
+}
+
+test "however a sheet is cut up, the card is true of it" (strokes: [Stroke; 8], order: u8) {
+  screens.check_commission(app.with_cold_sheet(painted(strokes), delivered: order % 6))
 }

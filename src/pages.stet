@@ -63,5 +63,9 @@ fn help_page() {
         + "{commissions.fine_area} cells. Dots mark what's still coarse. Fresh grains don't last in "
         + "great heat, so for the finest edge, hammer it cold, warm it briefly and cool it again."
     )
+    ui.text(
+      "A crystal has to be in one piece: cells of one grain, joined by shared sides. Corners and "
+        + "impurities don't join them. The largest piece counts."
+    )
   })))
 }

@@ -19,6 +19,8 @@ fn sidebar_of(frame: Frame) -> List<Text> {
   })
 }
 
+pub fn card_text(game: App) -> Text { sidebar_of(frame_of(game))[..12].join(" ") }
+
 fn count_areas(sheet: Sheet) -> Map<Int, Int> {
   var areas = Map<Int, Int>()
   for cell in sheet.cells {
@@ -97,7 +99,8 @@ pub fn check_commission(game: App) {
     check_goal(frame, 2 + 2 * at, goal, goal.percent(sheet), target)
   }
 
-  expect card[2 + 2 * goals.size].starts_with(advice_for(game, goals))
+  advice = card[2 + 2 * goals.size..12].join(" ").trim()
+  expect advice.starts_with(advice_for(game, goals)) and advice.ends_with(".")
   check_dots(frame, sheet, goals.map(((goal, _)) => goal))
 }
 
@@ -131,9 +134,10 @@ fn has_enough_metal(sheet: Sheet, goals: [(Goal, Int)]) -> Bool {
 fn advice_for(game: App, goals: [(Goal, Int)]) -> Text {
   if not has_enough_metal(game.shop.sheet, goals) { return "Too many impurities" }
   for (goal, target) in goals {
-    if goal.percent(game.shop.sheet) < target {
-      return if goal is :crystal { "Torch a big grain" } else { "Hammer along the edge" }
-    }
+    if goal.percent(game.shop.sheet) >= target { continue }
+    if goal is not :crystal { return "Hammer along the edge" }
+    is_cut = count_areas(game.shop.sheet).any((_, area) => 100 * area / 1872 >= target)
+    return if is_cut { "The crystal has to be in one piece" } else { "Torch a big grain" }
   }
 
   is_cold = spots_where(spot => game.shop.temperatures.at(spot) >= 300).is_empty()

@@ -185,12 +185,13 @@ table edge_name(side: Side) -> Str {
   :west  => "left"
 }
 
-table advice(verdict: Verdict, wish: Wish) -> Str {
-  :accepted   | _                => "Ready! Press Enter to deliver it."
-  :too_hot    | _                => "Now make it all cold. Turn off the torch and furnace, and cool the hot spots."
-  :spoiled    | _                => "Too many impurities to finish this. Press n for a new sheet."
-  :unfinished | :fine_edge(_, _) => "Hammer along the edge, and keep it gently warm."
-  :unfinished | :giant(_)        => "Torch a big grain's border, or hammer its rivals."
+table advice(verdict: Verdict, wish: Wish, is_in_pieces: Bool) -> Str {
+  :accepted   | _                | _     => "Ready! Press Enter to deliver it."
+  :too_hot    | _                | _     => "Now make it all cold. Turn off the torch and furnace, and cool the hot spots."
+  :spoiled    | _                | _     => "Too many impurities to finish this. Press n for a new sheet."
+  :unfinished | :fine_edge(_, _) | _     => "Hammer along the edge, and keep it gently warm."
+  :unfinished | :giant(_)        | true  => "The crystal has to be in one piece. Torch the gaps to join it up."
+  :unfinished | :giant(_)        | false => "Torch a big grain's border, or hammer its rivals."
 }
 
 fn commission_card(game: App) {
@@ -209,13 +210,17 @@ fn commission_card(game: App) {
       "Largest crystal"
     }
 
+    progress = wish.progress(sheet)
     style = Style { color: if wish.is_granted(sheet) { :green } else { :usual } }
-    ui.label("{goal} {wish.progress(sheet)}/{wish.target()}%", style: style)
-    ui.progress_bar(min(wish.progress(sheet), wish.target()), wish.target(), style: style)
+    ui.label("{goal} {progress}/{wish.target()}%", style: style)
+    ui.progress_bar(min(progress, wish.target()), wish.target(), style: style)
   }
 
   next_wish = order.wishes.first_where(wish => not wish.is_granted(sheet)) else order.wishes[0]
-  ui.text(advice(verdict, next_wish), style: Style { color: :cyan, bold: verdict is :accepted })
+  ui.text(advice(verdict, next_wish, next_wish.is_in_pieces(sheet)), style: Style {
+    color: :cyan,
+    bold: verdict is :accepted,
+  })
 }
 
 fn citizen_card(shop: Workshop, grain: GrainId?, absent: Str) {

@@ -130,6 +130,12 @@ test "Tab turns the pages, and Esc goes back to the sheet" {
   expect screen_after(each("\t\t\t", "\t\x1b", "??")) == screen_after("")
 }
 
+test "the help says what one crystal means, with no need to scroll" {
+  help = screen_after("?")
+  expect help.contains("A crystal has to be in one piece")
+    and help.contains("largest piece counts.")
+}
+
 test "the census begins with the largest citizen" {
   shop = App.new(1).shop
   largest = shop.sheet.areas.values().max() else panic("there are founders")

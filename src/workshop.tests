@@ -156,3 +156,9 @@ test "nobody is born without the hammer, however hot it gets" {
   pass_days(edit shop, 3)
   expect shop.sheet.next_id == 48 and not shop.sheet.hammered.has(true)
 }
+
+// A workshop whose sheet was laid out by hand, and is cold.
+pub fn with_cold_sheet(sheet: Sheet) -> Workshop {
+  town = Town.new(sheet, first_name: 0)
+  Workshop { sheet, temperatures: Heat.new(heat.room), town, furnace: :off, rng: random.new(1) }
+}
