@@ -120,9 +120,7 @@ test "an order is spoiled by the first impurity that it can't spare" {
     ("mirror", top(1872 - 1815)),
   )
 
-  var rng = random.new(1)
-  var sheet = Sheet.cast(48, edit rng)
-  for spot in buried[1..] { sheet.add_impurity(spot) }
+  var sheet = founders_with_impurities(buried[1..])
   expect verdict_on(piece, sheet) is :unfinished
   sheet.add_impurity(buried[0])
   expect verdict_on(piece, sheet) is :spoiled
@@ -206,4 +204,30 @@ test "however a sheet is cut up, its crystal is its largest piece" (strokes: [St
 
 test "however a sheet is cut up, the card is true of it" (strokes: [Stroke; 8], order: u8) {
   screens.check_commission(app.with_cold_sheet(painted(strokes), delivered: order % 6))
+}
+
+fn founders_with_impurities(spots: [Spot]) -> Sheet {
+  var rng = random.new(1)
+  var sheet = Sheet.cast(48, edit rng)
+  for spot in spots { sheet.add_impurity(spot) }
+  sheet
+}
+
+fn spoiled_by(impurities: [Spot]) -> List<Str> {
+  sheet = founders_with_impurities(impurities)
+  ["knife", "gem", "sword", "turbine", "chisel", "mirror"].filter(
+    piece => card_for(piece, sheet).contains("Too many impurities")
+  )
+}
+
+test "a wall down the middle spoils every crystal of over half the sheet, unless it has a gap" {
+  expect spoiled_by(each(columns(26, 26), stepped_band())) == ["turbine", "chisel", "mirror"]
+  gap = each(0, 17, 35)
+  expect spoiled_by(columns(26, 26).filter(spot => spot / 52 != gap)).is_empty()
+}
+
+test "the gem is spoiled once no stretch of metal has 749 cells" {
+  walls = columns(21, 21) + columns(42, 42)
+  expect not spoiled_by(walls + top(7)).has("gem")
+  expect spoiled_by(walls + top(8)).has("gem")
 }
