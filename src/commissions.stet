@@ -2,8 +2,8 @@
 import ./grid { Side, Spot, cell_count }
 import ./growth
 import ./heat { Heat }
-import ./pieces { hang_together }
-import ./sheet { GrainId, Sheet }
+import ./pieces { hang_together, keeps_impurities }
+import ./sheet { Cell, GrainId, Sheet }
 
 // An edge is the strip of this many cells along one side.
 pub const edge_depth = 4
@@ -61,12 +61,23 @@ spec fn fine_cells(sheet: Sheet, side: Side) -> Int {
   range_list(0, cell_count).count(spot => lies_along(spot, side) and is_in_small_grain(sheet, spot))
 }
 
+spec fn has_crystal(cells: [Cell], percent: Int) -> Bool {
+  any spots: List<Spot> {
+    hang_together(cells, spots) and 100 * spots.size >= percent * 52 * 36
+  }
+}
+
 spec fn Wish.is_met(self, sheet: Sheet) -> Bool {
   match self {
     :fine_edge(side, percent) => 100 * fine_cells(sheet, side) >= percent * edge_size(side)
-    :giant(percent) => any spots: List<Spot> {
-      hang_together(sheet.cells, spots) and 100 * spots.size >= percent * 52 * 36
-    }
+    :giant(percent) => has_crystal(sheet.cells, percent)
+  }
+}
+
+// It's for a crystal, and the impurities leave no room for one, however the grains are arranged.
+spec fn Wish.is_walled_in(self, sheet: Sheet) -> Bool {
+  self is :giant(percent) and every later: List<Cell> {
+    if keeps_impurities(sheet.cells, later) { not has_crystal(later, percent) }
   }
 }
 
@@ -162,6 +173,11 @@ pub fn Commission.judge(self, sheet: Sheet, temperatures: Heat) -> Verdict {
   // **Commissions are fair.**
   claim (result is :accepted) == @is_fulfilled(sheet, temperatures)
   claim (result is :spoiled | :unfinished) == any wish in @wishes { not wish.is_met(sheet) }
+
+  // The player is never urged to grow a crystal that has no room.
+  claim every wish in @wishes {
+    if wish.is_walled_in(sheet) { result is :spoiled }
+  }
 
   if not @wishes.all(wish => wish.is_granted(sheet)) {
     return if @is_spoiled(sheet) { :spoiled } else { :unfinished }

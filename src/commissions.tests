@@ -231,3 +231,9 @@ test "the gem is spoiled once no stretch of metal has 749 cells" {
   expect not spoiled_by(walls + top(7)).has("gem")
   expect spoiled_by(walls + top(8)).has("gem")
 }
+
+test "however impurities wall a sheet, the card is true of it" (strokes: [Stroke; 4], order: u8) {
+  walls = painted(strokes.map(stroke => Stroke { ..stroke, paint: :impurity }))
+  sheet = founders_with_impurities(spots_where(spot => walls.cells[spot] is :impurity))
+  screens.check_commission(app.with_cold_sheet(sheet, delivered: order % 6))
+}

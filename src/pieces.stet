@@ -19,6 +19,13 @@ pub spec fn hang_together(cells: [Cell], spots: [Spot]) -> Bool {
   }
 }
 
+// Impurities stay for good, so this is true of whatever the player makes of a sheet.
+pub spec fn keeps_impurities(cells: [Cell], later: [Cell]) -> Bool {
+  later.size == cells.size and every spot in 0..cells.size {
+    if cells[spot] is :impurity { later[spot] is :impurity }
+  }
+}
+
 // No other cell of its grain shares a side with one of these.
 spec fn is_whole(cells: [Cell], piece: [Spot]) -> Bool {
   cells.size == cell_count and every spot in piece {

@@ -115,7 +115,7 @@ fn check_goal(frame: Frame, line: Size, goal: Goal, percent: Int, target: Int) {
 }
 
 // Whether a perfect smith could still meet every goal. Each edge is given cells of metal until it
-// has enough, and the crystal gets all the rest.
+// has enough, and the crystal gets all the rest, or as much as one stretch of metal can hold.
 fn has_enough_metal(sheet: Sheet, goals: [(Goal, Int)]) -> Bool {
   var spare = spots_where(spot => sheet.cells[spot] is :metal(_))
   for (goal, target) in goals.filter(((goal, _)) => goal is not :crystal) {
@@ -128,7 +128,8 @@ fn has_enough_metal(sheet: Sheet, goals: [(Goal, Int)]) -> Bool {
     }
   }
 
-  goals.all(((goal, target)) => goal is not :crystal or 100 * spare.size / 1872 >= target)
+  room = min(spare.size, largest_group(sheet, (a, b) => a is :metal(_) and b is :metal(_)))
+  goals.all(((goal, target)) => goal is not :crystal or 100 * room / 1872 >= target)
 }
 
 fn advice_for(game: App, goals: [(Goal, Int)]) -> Text {
