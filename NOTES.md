@@ -22,6 +22,7 @@
 6. **Commissions are fair.** Work is accepted exactly when it's cold and is what was asked for, and one
    crystal means one piece.
 7. **The screen doesn't mislead.** What it shows of a commission or a citizen is true of the sheet.
+   The card never calls a commission spoiled that could still be finished.
 
 ## Other rules
 - The sheet is 52 by 36 cells on any terminal, and is scaled to fit. Its edges don't wrap around.
@@ -36,8 +37,8 @@
   Smaller scraps of hammered metal heal without a birth.
 - Hammer marks stay on a cell, whichever grain it joins, until warmth heals them.
 - An impurity replaces a cell of metal, so impurities can bury a grain. They count against a
-  commission's percentage, and the card says so once they've left too little metal to finish it. It
-  only counts cells, so it doesn't notice when impurities have merely walled the metal in.
+  commission's percentage.
+- The advice that a commission is spoiled comes before any other.
 - Delivering leaves the sheet and its city as they are. After the last commission, play goes on.
 - A new sheet has a new chronicle, and keeps the player's place in the commissions.
 - A day lasts a second. Time stops while the game is paused, or a page or a question is open.

@@ -40,6 +40,10 @@ order, and each asks for at least this much:
 For the first commission, hammer along the dotted bottom edge. When the bar turns green, press `f`
 twice to turn the furnace off, and press Enter once the sheet has cooled.
 
+The card calls a commission spoiled once impurities have left too few cells of metal for it, or no
+stretch of metal, joined by shared sides, that's large enough for its crystal. It doesn't notice any
+other hopeless sheet, such as an edge that's walled into scraps.
+
 ## What's proved
 - **The books.** The grains' areas and the impurities always add up to the whole sheet, and each area
   is a true count of that grain's cells.
@@ -55,6 +59,8 @@ twice to turn the furnace off, and press Enter once the sheet has cooled.
   met, by a true count of the largest piece's cells, or of the fine cells in an edge's four rows or
   columns. Its percentages are those counts, rounded down. Only a delivery brings the next commission,
   and it leaves the sheet as it is. That the wishes are those in the table above is only tested.
+- **Spoiled work.** A commission is judged spoiled whenever impurities leave no room for its crystal,
+  however the grains are arranged.
 - **The town.** Its citizens are exactly the grains on the sheet, and a lost grain never comes back.
   After the founding, the chronicle gains one birth for each grain that appears, one loss for each that
   vanishes, and no other births or losses. No entry is ever changed. Nobody alive was born before the
@@ -70,7 +76,8 @@ The proofs stop short of the screen, and they cover only calls that finish witho
   gives birth, to grains of 5 to 9 cells from one square of nine.
 - Each commission accepts the least work that the table asks for, and refuses one cell less. All six
   can be delivered from one sheet, which a simple player does on three seeds.
-- The card calls a commission spoiled exactly when impurities have left too few cells of metal for it.
+- The card calls a commission spoiled exactly when impurities have left too few cells of metal for it,
+  or too small a stretch. It asks for one piece when a citizen has the cells for a crystal, but is cut.
 - The chronicle's days, ages, parents, fates and deliveries, and whom it announces as the oldest.
 - The commission's card, the dots, the sidebar, the census and the news agree with the cells and the
   chronicle, on a screen of 80 columns. Names, colors, the hand and its ring are on the right cells.

@@ -159,12 +159,20 @@ pub fn Wish.is_in_pieces(self, sheet: Sheet) -> Bool {
   sheet.areas.any((_, area) => area >= needed) and not @is_granted(sheet)
 }
 
-// Impurities have left too little metal for some wish, or for all of them together. That takes it
-// that no cell can serve two wishes, so an order mustn't ask for two edges that share a corner.
+// The most cells that the impurities leave for a wish. A crystal's all have to be in one stretch.
+fn Wish.room(self, sheet: Sheet) -> Int {
+  match self {
+    :fine_edge(_, _) => @region().count(spot => sheet.cells[spot] is :metal(_))
+    :giant(_) => pieces.largest_stretch(sheet.cells).size
+  }
+}
+
+// Impurities have left too little room for some wish, or too little metal for all of them together.
+// That takes it that no cell can serve two wishes, so an order mustn't ask for two edges that share
+// a corner.
 fn Commission.is_spoiled(self, sheet: Sheet) -> Bool {
-  @wishes.sum(wish => wish.cells_needed()) > cell_count - sheet.impurities or @wishes.any(wish => {
-    wish.region().count(spot => sheet.cells[spot] is :metal(_)) < wish.cells_needed()
-  })
+  @wishes.sum(wish => wish.cells_needed()) > cell_count - sheet.impurities
+    or @wishes.any(wish => wish.room(sheet) < wish.cells_needed())
 }
 
 pub type Verdict = spoiled | unfinished | too_hot | accepted

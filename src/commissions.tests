@@ -117,7 +117,7 @@ test "an order is spoiled by the first impurity that it can't spare" {
     ("sword", bottom(208 - 145)),
     ("chisel", right(144 - 107)),
     ("chisel", spots_where(spot => spot % 52 < 48).first_items(1872 - 1310 - 108)),
-    ("mirror", top(1872 - 1815)),
+    ("mirror", top(1872 - 1815).reversed()),
   )
 
   var sheet = founders_with_impurities(buried[1..])

@@ -122,3 +122,31 @@ pub fn largest(cells: [Cell]) -> List<Spot> {
 
   best
 }
+
+// The largest stretch of metal, whatever its grains. No piece can ever grow larger than this.
+pub fn largest_stretch(cells: [Cell]) -> List<Spot> {
+  require cells.size == cell_count
+  claim any later: List<Cell> {
+    keeps_impurities(cells, later) and hang_together(later, result)
+  }
+
+  claim every later: List<Cell> {
+    every spots: List<Spot> {
+      if keeps_impurities(cells, later) and hang_together(later, spots) {
+        spots.size <= result.size
+      }
+    }
+  }
+
+  one_grain = cells.map(cell => if cell is :impurity { Cell.impurity } else { Cell.metal(0) })
+  prove keeps_impurities(cells, one_grain)
+  prove every later: List<Cell> {
+    every spots: List<Spot> {
+      if keeps_impurities(cells, later) and hang_together(later, spots) {
+        hang_together(one_grain, spots)
+      }
+    }
+  }
+
+  largest(one_grain)
+}
