@@ -60,7 +60,8 @@ other hopeless sheet, such as an edge that's walled into scraps.
   columns. Its percentages are those counts, rounded down. Only a delivery brings the next commission,
   and it leaves the sheet as it is. That the wishes are those in the table above is only tested.
 - **Spoiled work.** A commission is judged spoiled whenever impurities leave no room for its crystal,
-  however the grains are arranged.
+  however the grains are arranged. It's never judged spoiled while some arrangement of grains around
+  those impurities would meet all of its wishes.
 - **The town.** Its citizens are exactly the grains on the sheet, and a lost grain never comes back.
   After the founding, the chronicle gains one birth for each grain that appears, one loss for each that
   vanishes, and no other births or losses. No entry is ever changed. Nobody alive was born before the

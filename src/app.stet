@@ -52,6 +52,7 @@ pub fn App.commission(self) -> Commission? { order_book.get(@delivered) }
 
 pub fn App.verdict(self) -> Verdict? {
   claim (result == :accepted) == @is_ready_to_deliver()
+  claim if result == :spoiled { not order_book[@delivered].could_be_finished(@shop.sheet) }
 
   @commission()?.judge(@shop.sheet, @shop.temperatures)
 }

@@ -1,4 +1,6 @@
 // What the patrons ask for, and how their orders are judged.
+part proofs/commissions
+
 import ./grid { Side, Spot, cell_count }
 import ./growth
 import ./heat { Heat }
@@ -87,6 +89,13 @@ pub spec fn Commission.is_fulfilled(self, sheet: Sheet, temperatures: Heat) -> B
     and every spot in 0..cell_count { temperatures.at(spot) < 300 }
 }
 
+// Some arrangement of grains, around these impurities and any more, would meet every wish.
+pub spec fn Commission.could_be_finished(self, sheet: Sheet) -> Bool {
+  any later: Sheet {
+    keeps_impurities(sheet.cells, later.cells) and every wish in @wishes { wish.is_met(later) }
+  }
+}
+
 pub fn is_on_edge(spot: Spot, side: Side) -> Bool {
   claim result == lies_along(spot, side)
 
@@ -150,7 +159,11 @@ fn Wish.region(self) -> List<Spot> {
   }
 }
 
-fn Wish.cells_needed(self) -> Int { (@target() * @region().size).ceil_div(100) }
+fn Wish.cells_needed(self) -> Int {
+  claim result == @least_cells()
+
+  (@target() * @region().size).ceil_div(100)
+}
 
 // Some citizen has enough cells in all for the crystal that's wished for, but no piece has.
 pub fn Wish.is_in_pieces(self, sheet: Sheet) -> Bool {
@@ -161,6 +174,10 @@ pub fn Wish.is_in_pieces(self, sheet: Sheet) -> Bool {
 
 // The most cells that the impurities leave for a wish. A crystal's all have to be in one stretch.
 fn Wish.room(self, sheet: Sheet) -> Int {
+  claim every later: Sheet {
+    if keeps_impurities(sheet.cells, later.cells) and @is_met(later) { result >= @least_cells() }
+  }
+
   match self {
     :fine_edge(_, _) => @region().count(spot => sheet.cells[spot] is :metal(_))
     :giant(_) => pieces.largest_stretch(sheet.cells).size
@@ -171,6 +188,18 @@ fn Wish.room(self, sheet: Sheet) -> Int {
 // That takes it that no cell can serve two wishes, so an order mustn't ask for two edges that share
 // a corner.
 fn Commission.is_spoiled(self, sheet: Sheet) -> Bool {
+  claim if @has_separate_wishes() and @could_be_finished(sheet) { not result }
+
+  prove every later: Sheet {
+    if @has_separate_wishes()
+        and keeps_impurities(sheet.cells, later.cells)
+        and (every wish in @wishes { wish.is_met(later) }) {
+      @wishes.sum(wish => wish.least_cells()) <= cell_count - sheet.impurities
+    }
+  } by {
+    finished_work_has_enough_metal(self, sheet, later)
+  }
+
   @wishes.sum(wish => wish.cells_needed()) > cell_count - sheet.impurities
     or @wishes.any(wish => wish.room(sheet) < wish.cells_needed())
 }
@@ -181,6 +210,9 @@ pub fn Commission.judge(self, sheet: Sheet, temperatures: Heat) -> Verdict {
   // **Commissions are fair.**
   claim (result is :accepted) == @is_fulfilled(sheet, temperatures)
   claim (result is :spoiled | :unfinished) == any wish in @wishes { not wish.is_met(sheet) }
+
+  // Nobody is told to melt down a city that could still fill a patron's order.
+  claim if order_book.has(self) and @could_be_finished(sheet) { result is not :spoiled }
 
   // The player is never urged to grow a crystal that has no room.
   claim every wish in @wishes {
