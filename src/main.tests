@@ -10,11 +10,12 @@ with Env = FakeEnv.new(),
   Stdout, Console = FakeStdout.new(),
   Terminal = FakeTerminal.new()
 
-test "q quits, and the terminal is put back" {
-  // If the q were lost, the program would rightly keep running.
+test "q and y quit, and the terminal is put back" {
+  // If a key were lost, the program would rightly keep running.
   run_as_written()
-  Stdin.after(1s, "h")
+  Stdin.after(1s, each("h", "\t\t", "n"))
   Stdin.after(2s, "q")
+  Stdin.after(3s, "y")
   expect main() == 0 and Terminal.mode is :normal
   expect Stdout.out.contains("The City of Crystals")
 }
@@ -23,19 +24,20 @@ test "--seed chooses the city" {
   run_as_written()
   seed = each(1, 2)
   Env.arguments = ["--seed", "{seed}"]
-  Stdin.after(50ms, "q")
+  Stdin.after(50ms, "qy")
   expect main() == 0
   expect Stdout.out.contains("{App.new(seed).shop.town.name(0)} is the oldest survivor")
 }
 
-test "Ctrl-C isn't a success" {
+test "Ctrl-C ends it at once, even during a question, and isn't a success" {
   run_as_written()
-  Stdin.after(1s, "\x03")
-  expect main() == 130
+  Stdin.after(1s, each("", "q", "n") + "\x03")
+  expect main() == 130 and Terminal.mode is :normal
 }
 
-test "the terminal is put back after SIGTERM" {
+test "the terminal is put back after SIGTERM, even during a question" {
   run_as_written()  // If the signal were lost, the program would rightly keep running.
+  Stdin.after(500ms, each("h", "q", "n"))
   Signals.after(1s, :term)
   _ = main()
   expect Terminal.mode is :normal and Signals.exit_signal == :term

@@ -82,10 +82,44 @@ test "the hand, the hammer and the sprinkler work while the game is paused" {
   expect player.game.shop.sheet.hammered[grid.middle]
 }
 
-test "q quits from every page, and from the question" {
+const quit_question = "Quit the game?"
+const melt_question = "Melt the city down?"
+
+test "q asks first on every page, and in place of the other question, and then y quits" {
   var player = Player {}
-  _ = player.press(each("", "\t", "\t\t", "?", "n") + "q")
-  expect player.session.has_quit()
+  screen = player.press(each("", "\t", "\t\t", "?", "n") + "q")
+  expect not player.session.has_quit()
+  expect screen.contains(quit_question) and not screen.contains(melt_question)
+  expect screen.contains("The city and your commissions will be lost.")
+  _ = player.press("y")
+  expect player.session.has_quit() and player.game.shop.sheet == App.new(1).shop.sheet
+}
+
+test "time stops while it asks about quitting, and runs on after n" {
+  var player = Player {}
+  player.wait(1)
+  before = copy player.game.shop
+  _ = player.press("qqhid\t\r")
+  player.wait(3)
+  expect player.press("").contains(quit_question)
+  shop = player.game.shop
+  expect (shop.town.today, shop.hand, shop.sheet) == (before.town.today, before.hand, before.sheet)
+
+  screen = player.press("n")
+  expect not screen.contains(quit_question) and not screen.contains(melt_question)
+  player.wait(2)
+  expect player.game.shop.town.today == before.town.today + 2
+}
+
+test "n and Esc return to the same place on the same page, paused or running as it was" {
+  keys = each("", "p", "\t", "\t\t", "p\t\t\x1b[F", "?")
+  var player = Player {}, undisturbed = Player {}
+  expect player.press(keys + "q" + each("n", "\x1b")) == undisturbed.press(keys)
+  expect player.game.is_paused == undisturbed.game.is_paused and not player.session.has_quit()
+}
+
+test "q closes the question about melting, with nothing melted" {
+  expect screen_after("inqn") == screen_after("i")
 }
 
 test "a knife is delivered once its edge is fine and it has cooled" {
