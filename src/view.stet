@@ -33,6 +33,10 @@ pub fn show(edit game: App, has_color: Bool) {
   // No key starts a whole game afresh, which would lose the city without the question.
   claim never uses App.new
 
+  // **No key but Ctrl-C loses the city until the player has answered y.**
+  claim before ui.quit { ui.is_pressed(:char('y')) returned true }
+  claim before App.melt_down { ui.is_pressed(:char('y')) returned true }
+
   title_bar(game.shop)
   match game.page {
     :sheet => sheet_page(game, has_color)

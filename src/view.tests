@@ -122,6 +122,27 @@ test "q closes the question about melting, with nothing melted" {
   expect screen_after("inqn") == screen_after("i")
 }
 
+test "after any keys, the city is lost only by y, in answer to a question" (choices: [u8; 5]) {
+  // The city that has impurities is the one that's at stake.
+  var player = Player {}
+  var screen = player.press("i")
+  for choice in choices {
+    is_asking = screen.contains(quit_question) or screen.contains(melt_question)
+    var survivors = List<Player>()
+    for event in player.session.active_events() {
+      var next = copy player
+      next.session.send_event(event)
+      _ = next.press("")
+      is_lost = next.session.has_quit() or next.game.shop.sheet.impurities == 0
+      expect is_lost == (is_asking and event is :key(:char('y'), _))
+      if not is_lost { survivors.push(next) }
+    }
+
+    player = survivors.swap_remove(choice % survivors.size)
+    screen = player.press("")
+  }
+}
+
 test "a knife is delivered once its edge is fine and it has cooled" {
   var player = Player {}
   expect player.press("\r").contains("Commission 1 of 6")
