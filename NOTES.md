@@ -5,8 +5,7 @@
   also pushes borders along. Here it doesn't: it only lets fresh grains be born.
 - SPEC.md gives no way to remove an impurity, so they stay for good, and the player can start a
   fresh sheet.
-- SPEC.md doesn't ask for saving, so a city lasts until the program ends. `q` ends it without asking,
-  and sits beside the keys that move the hand. It could ask first, as `n` does.
+- SPEC.md doesn't ask for saving, so a city lasts until the program ends.
 - SPEC.md gives no numbers for the commissions, an edge, a fine grain or the tools' reach. Those in
   README.md are our choice.
 
@@ -23,6 +22,7 @@
    crystal means one piece.
 7. **The screen doesn't mislead.** What it shows of a commission or a citizen is true of the sheet.
    The card never calls a commission spoiled that could still be finished.
+8. **The city lasts.** No key but Ctrl-C loses it until the player has answered `y`.
 
 ## Other rules
 - The sheet is 52 by 36 cells on any terminal, and is scaled to fit. Its edges don't wrap around.
@@ -42,6 +42,9 @@
 - Delivering leaves the sheet and its city as they are. After the last commission, play goes on.
 - A new sheet has a new chronicle, and keeps the player's place in the commissions.
 - A day lasts a second. Time stops while the game is paused, or a page or a question is open.
+- `q` asks on every page, and takes the place of "Melt the city down?". `y` quits with code 0, `n` or
+  Escape returns to the game as it was, and no other key does anything.
+- Ctrl-C and signals end the program at once, even during a question. Ctrl-C gives code 130.
 - The hand, the hammer and the sprinkler work while the game is paused.
 - Where one character shows two cells, it has a dot if either is coarse. Names and the hand hide dots.
 - Without color, a character shows the first of these that it has: the hand, a name, an impurity, the

@@ -21,7 +21,7 @@ It's meant for a terminal of at least 80 by 24 with 256 colors. With fewer color
 | `f` | Turn the furnace under the whole sheet: warm, hot or off |
 | Enter | Deliver the commission, once the whole sheet is cold |
 | Tab | Read the chronicle and the census |
-| `p`, `n`, `?`, `q` | Pause, start a new sheet, get help, quit |
+| `p`, `n`, `?`, `q` | Pause, start a new sheet, get help, quit. `n` and `q` ask first, since nothing is saved |
 
 An edge is the four rows or columns along one side, and a cell there is fine if its grain has at most
 20 cells. One crystal is the largest piece on the sheet, whoever it belongs to. A piece is cells of one
@@ -67,7 +67,8 @@ other hopeless sheet, such as an edge that's walled into scraps.
   vanishes, and no other births or losses. No entry is ever changed. Nobody alive was born before the
   town's oldest survivor. The rest of what the chronicle says is only tested.
 - **The city lasts.** Only the code for the question "Melt the city down?" casts a new sheet during a
-  game. That it waits for `y` is only tested.
+  game, and only the code for "Quit the game?" quits. Each does so only when `y` is pressed. When the
+  questions open and close is only tested, and so are Ctrl-C and signals, which end the program at once.
 
 The proofs stop short of the screen, and they cover only calls that finish without a panic.
 

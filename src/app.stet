@@ -15,11 +15,14 @@ pub table Page | next: Page {
   help         | :sheet
 }
 
+// What the player is asked before the city is lost.
+pub type Question = melt | quit
+
 pub type App {
   pub shop: Workshop,
   pub page: Page = :sheet,
   pub is_paused: Bool = false,
-  pub is_asking_to_melt: Bool = false,
+  pub question: Question? = none,
   // The number of commissions that have been accepted.
   pub readonly delivered: Size = 0,
   // Gives each sheet its seed.
@@ -35,13 +38,11 @@ pub fn App.new(seed: Int) -> App {
 // Starts a new city on a fresh sheet. What has been delivered stays delivered.
 pub fn App.melt_down(edit self) {
   @shop = Workshop.new(@seeds.next())
-  @is_asking_to_melt = false
+  @question = none
 }
 
 // Time stands still while the sheet is out of sight, so that a forgotten torch can't spoil it.
-pub fn App.is_running(self) -> Bool {
-  @page is :sheet and not @is_paused and not @is_asking_to_melt
-}
+pub fn App.is_running(self) -> Bool { @page is :sheet and not @is_paused and @question is none }
 
 pub fn App.advance(edit self) {
   for _ in 0..steps_per_tick { @shop.step() }

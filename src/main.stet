@@ -24,9 +24,10 @@ claim never uses sheet.Sheet.join except [workshop.Workshop.step]
 claim never uses sheet.Sheet.give_birth except [workshop.Workshop.step]
 claim never uses sheet.Sheet.heal except [workshop.Workshop.step]
 
-// Only the player's keys deliver a commission, and only the question can melt a city down.
+// Only the player's keys deliver a commission, and only a question can melt a city down or quit.
 claim never uses App.deliver except [view.handle_sheet_keys]
 claim never uses App.melt_down except [view.melt_dialog]
+claim never uses ui.quit except [view.quit_dialog]
 claim never uses workshop.Workshop.new except [App.new, App.melt_down]
 
 // Heat, cool and hammer a city of crystal grains.

@@ -58,8 +58,13 @@ pub fn show(edit game: App, has_color: Bool) {
     game.page = if game.page is :help { :sheet } else { :help }
   }
 
-  if ui.is_pressed(:char('q')) { ui.quit() }
-  if game.is_asking_to_melt { melt_dialog(edit game) }
+  if ui.is_pressed(:char('q')) { game.question = :quit }
+  match game.question {
+    some(:melt) => melt_dialog(edit game)
+    some(:quit) => quit_dialog(edit game)
+    none => {}
+  }
+
   if game.is_running() and ui.every("tick", app.tick) { game.advance() }
 }
 
@@ -67,7 +72,7 @@ fn handle_sheet_keys(edit game: App) {
   handle_tool_keys(edit game.shop)
   if ui.is_pressed(:enter) { game.deliver() }
   if ui.is_pressed(:char('p')) { game.is_paused = not game.is_paused }
-  if ui.is_pressed(:char('n')) { game.is_asking_to_melt = true }
+  if ui.is_pressed(:char('n')) { game.question = :melt }
 }
 
 fn melt_dialog(edit game: App) {
@@ -81,8 +86,26 @@ fn melt_dialog(edit game: App) {
     })
 
     if ui.is_pressed(:char('y')) { game.melt_down() }
-    if ui.is_pressed(:char('n')) or ui.is_pressed(:escape) { game.is_asking_to_melt = false }
-    if ui.is_pressed(:char('q')) { ui.quit() }
+    if ui.is_pressed(:char('n')) or ui.is_pressed(:escape) { game.question = none }
+    if ui.is_pressed(:char('q')) { game.question = :quit }
+  })
+}
+
+fn quit_dialog(edit game: App) {
+  // A dialog would still leave term_ui its own keys, such as Page Down and Ctrl-Z.
+  ui.intercept_keys(event => {
+    not (event is :key(:char('y' | 'n') | :escape, :plain) | :key(:char('c'), :ctrl))
+  })
+
+  ui.dialog("quit", "Quit the game?", gap: 1, () => {
+    ui.text("The city and your commissions will be lost.")
+    ui.row(gap: 2, () => {
+      key_hint("y", "quit")
+      key_hint("n", "keep playing")
+    })
+
+    if ui.is_pressed(:char('y')) { ui.quit() }
+    if ui.is_pressed(:char('n')) or ui.is_pressed(:escape) { game.question = none }
   })
 }
 

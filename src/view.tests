@@ -118,6 +118,24 @@ test "n and Esc return to the same place on the same page, paused or running as 
   expect player.game.is_paused == undisturbed.game.is_paused and not player.session.has_quit()
 }
 
+test "the question about quitting listens for y, n and Esc alone, on a terminal of any size" {
+  var player = Player { session: ui.Session.new(each((80, 24), (200, 60), (20, 3), (1, 1))) }
+  asking = player.press(each("", "\t", "\t\t", "?", "n") + "q")
+
+  // A dialog also listens for the wheel, but main never asks the terminal for the mouse.
+  for event in player.session.active_events().filter(event => event is :key(_, _)) {
+    var next = copy player
+    next.session.send_event(event)
+    screen = next.press("")
+    expect next.session.has_quit() == (event is :key(:char('y'), _))
+    if event is :key(:char('n') | :escape, _) {
+      expect next.game.question is none
+    } else {
+      expect next.game.question == :quit and screen == asking
+    }
+  }
+}
+
 test "q closes the question about melting, with nothing melted" {
   expect screen_after("inqn") == screen_after("i")
 }

@@ -32,6 +32,8 @@ fn main() {
   terminal.add("ht".bytes)
   wait_for(terminal, edit screen, "is born in the hammered metal")
   terminal.add("q".bytes)
+  wait_for(terminal, edit screen, "Quit the game?")
+  terminal.add("y".bytes)
 
   // Read to the end, since it can't end while the terminal's buffer is full.
   while tasks.limit_waits(10s, () => terminal.next()) is not none {}
