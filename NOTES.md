@@ -1,13 +1,7 @@
 # Notes
 
 ## Open questions
-- SPEC.md says that heat and border length govern which grain a cell joins. In real metal, hammering
-  also pushes borders along. Here it doesn't: it only lets fresh grains be born.
-- SPEC.md gives no way to remove an impurity, so they stay for good, and the player can start a
-  fresh sheet.
-- SPEC.md doesn't ask for saving, so a city lasts until the program ends.
-- SPEC.md gives no numbers for the commissions, an edge, a fine grain or the tools' reach. Those in
-  README.md are our choice.
+None.
 
 ## Rules that must always hold
 1. **Nothing goes missing.** The grains' areas and the impurities add up to the whole sheet.
@@ -35,12 +29,15 @@
   says that the crystal has to be in one piece.
 - A newborn has 5 to 9 cells, from one square of nine, and some may touch the rest only at a corner.
   Smaller scraps of hammered metal heal without a birth.
+- Hammering only lets grains be born, and doesn't push borders.
 - Hammer marks stay on a cell, whichever grain it joins, until warmth heals them.
-- An impurity replaces a cell of metal, so impurities can bury a grain. They count against a
-  commission's percentage.
+- An impurity replaces a cell of metal, so impurities can bury a grain. They stay for good, and count
+  against a commission's percentage.
 - The advice that a commission is spoiled comes before any other.
+- README.md's numbers for the commissions, edges, fine grains and reach are the rules.
 - Delivering leaves the sheet and its city as they are. After the last commission, play goes on.
 - A new sheet has a new chronicle, and keeps the player's place in the commissions.
+- Nothing is saved.
 - A day lasts a second. Time stops while the game is paused, or a page or a question is open.
 - `q` asks on every page, and takes the place of "Melt the city down?". `y` quits with code 0, `n` or
   Escape returns to the game as it was, and no other key does anything.
