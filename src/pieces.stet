@@ -92,7 +92,6 @@ pub fn largest(cells: [Cell]) -> List<Spot> {
 
   var best = List<Spot>(), is_counted = List.filled(cell_count, false)
   for start in 0..cell_count {
-    invariant hang_together(cells, best)
     invariant every spot in 0..start { is_counted[spot] or cells[spot] is :impurity }
     invariant every spots: List<Spot> {
       if hang_together(cells, spots) and spots.size > best.size { not is_counted[spots[0]] }
@@ -139,14 +138,5 @@ pub fn largest_stretch(cells: [Cell]) -> List<Spot> {
   }
 
   one_grain = cells.map(cell => if cell is :impurity { Cell.impurity } else { Cell.metal(0) })
-  prove keeps_impurities(cells, one_grain)
-  prove every later: List<Cell> {
-    every spots: List<Spot> {
-      if keeps_impurities(cells, later) and hang_together(later, spots) {
-        hang_together(one_grain, spots)
-      }
-    }
-  }
-
   largest(one_grain)
 }

@@ -39,12 +39,6 @@ proof fn piece_fits_in_grain(sheet: Sheet, spots: [Spot], id: GrainId) {
     spot => Int(spot),
     range_list(0, cell_count).filter(spot => sheet.cells[spot] == :metal(id)),
   )
-  counts_by_spot(sheet.cells, :metal(id))
-}
-
-proof fn counts_by_spot(cells: [Cell], kind: Cell) {
-  claim cells.count(cell => cell == kind)
-    == range_list(0, cells.size).count(spot => cells[spot] == kind)
 }
 
 proof fn crystal_uses_enough(wish: Wish, sheet: Sheet, spots: [Spot]) {
@@ -84,7 +78,6 @@ proof fn finished_work_has_enough_metal(order: Commission, sheet: Sheet, later: 
   (first, last) = (order.wishes[0], order.wishes[order.wishes.size - 1])
   met_wish_uses_enough(first, later)
   met_wish_uses_enough(last, later)
-  counts_by_spot(sheet.cells, :impurity)
   no_cell_counts_twice(first, last, sheet, later, cell_count)
 }
 
