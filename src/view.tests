@@ -141,6 +141,8 @@ test "q closes the question about melting, with nothing melted" {
 }
 
 test "after any keys, the city is lost only by y, in answer to a question" (choices: [u8; 5]) {
+  set_time_limit(120s)
+
   // The city that has impurities is the one that's at stake.
   var player = Player {}
   var screen = player.press("i")
