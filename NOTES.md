@@ -14,9 +14,12 @@ None.
    back, and nobody alive is older than the oldest survivor.
 6. **Commissions are fair.** Work is accepted exactly when it's cold and is what was asked for, and one
    crystal means one piece.
-7. **The screen doesn't mislead.** What it shows of a commission or a citizen is true of the sheet.
-   The card never calls a commission spoiled that could still be finished.
+7. **The screen doesn't mislead.** What it shows of a commission, a petition or a citizen is true of
+   the sheet. The card never calls a commission spoiled that could still be finished.
 8. **The city lasts.** No key but Ctrl-C loses it until the player has answered `y`.
+9. **Petitions are fair.** One is granted exactly when its wish is met within its limits, and each that's
+   accepted ends once and is tallied once.
+10. **Petitions never change the metal.**
 
 ## Other rules
 - The sheet is 52 by 36 cells on any terminal, and is scaled to fit. Its edges don't wrap around.
@@ -27,6 +30,8 @@ None.
   it's fine all go by its whole area.
 - When a crystal is the first unmet wish, and some citizen has enough cells for it in all, the card
   says that the crystal has to be in one piece.
+- The card says whose the largest crystal is, taking the elder on a tie. While finished work is too hot
+  to deliver, it gives the hottest temperature.
 - A newborn has 5 to 9 cells, from one square of nine, and some may touch the rest only at a corner.
   Smaller scraps of hammered metal heal without a birth.
 - Hammering only lets grains be born, and doesn't push borders.
@@ -36,14 +41,29 @@ None.
 - The advice that a commission is spoiled comes before any other.
 - README.md's numbers for the commissions, edges, fine grains and reach are the rules.
 - Delivering leaves the sheet and its city as they are. After the last commission, play goes on.
-- A new sheet has a new chronicle, and keeps the player's place in the commissions.
+- A new sheet has a new chronicle, and keeps the player's place in the commissions and the tally of
+  petitions. All of its citizens are new, so none has been named in a petition.
 - Nothing is saved.
 - A day lasts a second. Time stops while the game is paused, or a page or a question is open.
 - `q` asks on every page, and takes the place of "Melt the city down?". `y` quits with code 0, `n` or
   Escape returns to the game as it was, and no other key does anything.
 - Ctrl-C and signals end the program at once, even during a question. Ctrl-C gives code 130.
 - The hand, the hammer and the sprinkler work while the game is paused.
-- Where one character shows two cells, it has a dot if either is coarse. Names and the hand hide dots.
-- Without color, a character shows the first of these that it has: the hand, a name, an impurity, the
-  ring, a hammer mark, a dot, a border. Heat shows only as the temperature under the hand.
+- At any size, a character has a dot if either cell that it shows is coarse. Names, stars and the hand
+  hide dots.
+- Without color, a character shows the first of these that it has: the hand, a star, a name, an impurity,
+  the ring, a hammer mark, a dot, a border. Heat shows only as the temperature under the hand.
 - The news below the sheet cuts off an entry that's too long. The chronicle's page wraps it.
+- `e` closes the petitions' page to the sheet, whichever page it was opened from. The page stays open
+  after `x`, and after a number that accepts nothing. Both questions ignore these keys.
+- A petition is judged after each sixtieth of a day, and after each whole pinch of impurities. At the
+  same moment, a loss comes first, then too many impurities, then a grant, and then the deadline.
+- A petition goes by the furnace's setting and the water's switch, and not by any temperature. Switching
+  them costs nothing unless time passes.
+- The chronicle has one entry when a petition is accepted, and one when it ends, after that moment's
+  other news. If several of its citizens are lost at once, the reason is the first that it names.
+- The question about melting warns that an open petition will fail.
+- A petition's card rounds the days of the 30 down, and the days left up. Of equal rivals, it names the
+  elder. To make room for it, the oldest survivor gives way below 29 rows, and older news below 26.
+- A petitioner's `*` is near its middle, and only the hand hides it. Two share a star only when they have
+  too few characters between them. Below 80 by 24, it may stand for a cell that the picture leaves out.
