@@ -153,8 +153,8 @@ test "a crystal that's cut in two counts as its larger piece, until one cell joi
 
 test "the card asks for one piece, though a cut grain is still one citizen" {
   sheet = cut_by(columns(26, 26))
-  expect card_for("gem", sheet).contains("50/40%") and card_for("gem", sheet).contains("Ready!")
-  expect card_for("turbine", sheet).contains("50/75%")
+  expect card_for("gem", sheet).contains(each("crystal 50%", "needs 40%", "Ready!"))
+  expect card_for("turbine", sheet).contains(each("crystal 50%", "needs 75%"))
   expect card_for("turbine", sheet).contains("has to be in one piece")
   screens.check_town(app.with_cold_sheet(sheet, delivered: 0))
 }
@@ -181,7 +181,8 @@ test "the chisel is refused if its edge is fine but its crystal is cut" {
   sheet = shattered(cut_by(columns(24, 24)), columns(48, 51))
   expect order_book[4].wishes.map(wish => wish.progress(sheet)) == [100, 46]
   expect verdict_on("chisel", sheet) is :unfinished
-  expect card_for("chisel", sheet).contains(each("100/75%", "46/70%", "one piece"))
+  expect card_for("chisel", sheet)
+    .contains(each("edge 100%", "needs 75%", "crystal 46%", "needs 70%", "one piece"))
 }
 
 test "the chisel's coarse edge gets the advice before its cut crystal" {

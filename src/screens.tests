@@ -95,20 +95,30 @@ pub fn check_commission(game: App) {
   }
 
   expect card[0] == "Commission {game.delivered + 1} of 6" and card[1] == piece
-  for at, (goal, target) in goals {
-    check_goal(frame, 2 + 2 * at, goal, goal.percent(sheet), target)
+  var line = 2
+  for (goal, target) in goals {
+    check_goal(frame, line, goal, goal.percent(sheet), target)
+    line += 2
   }
 
-  advice = card[2 + 2 * goals.size..12].join(" ").trim()
-  expect advice.starts_with(advice_for(game, goals)) and advice.ends_with(".")
+  expected = advice_for(game, goals)
+  if expected == "Now make it all cold" {
+    degrees = List.filled_by(1872, spot => game.shop.temperatures.at(spot)).sorted()
+    expect card[line] == "Hottest spot {degrees[1871]}°C"
+    line += 1
+  }
+
+  advice = card[line..12].join(" ").trim()
+  expect advice.starts_with(expected) and advice.ends_with(".")
   check_dots(frame, sheet, goals.map(((goal, _)) => goal))
 }
 
 // A goal has a line of the sidebar, and a bar below it. Both turn green once it's met.
 fn check_goal(frame: Frame, line: Size, goal: Goal, percent: Int, target: Int) {
   card = sidebar_of(frame)
-  expect card[line] == "{goal.label} {percent}/{target}%"
-  expect card[line + 1].count("█") == 27 * min(percent, target) / target
+  expect card[line] == "{goal.label} {percent}%"
+  expect card[line + 1].ends_with(" needs {target}%")
+  expect card[line + 1].count("█") == 17 * min(percent, target) / target
   for runs in frame.runs()[line + 1..line + 3] {
     expect runs.any(run => run.style.color is :green) == (percent >= target)
   }

@@ -239,8 +239,15 @@ fn commission_card(game: App) {
 
     progress = wish.progress(sheet)
     style = Style { color: if wish.is_granted(sheet) { :green } else { :usual } }
-    ui.label("{goal} {progress}/{wish.target()}%", style: style)
-    ui.progress_bar(min(progress, wish.target()), wish.target(), style: style)
+    ui.label("{goal} {progress}%", style: style)
+    ui.row(gap: 1, () => {
+      ui.progress_bar(min(progress, wish.target()), wish.target(), style: style)
+      ui.label("needs {wish.target()}%", style: style)
+    })
+  }
+
+  if verdict is :too_hot {
+    ui.label("Hottest spot {game.shop.temperatures.hottest()}°C")
   }
 
   next_wish = order.wishes.first_where(wish => not wish.is_granted(sheet)) else order.wishes[0]

@@ -185,6 +185,16 @@ test "a knife is delivered once its edge is fine and it has cooled" {
   expect player.press("ny").contains("Commission 2 of 6")
 }
 
+test "finished work shows its hottest spot, wherever the hand is" {
+  var player = Player {}
+  expect not player.press("s".repeat(8) + "a".repeat(13) + "hdd".repeat(14)).contains("Hottest")
+  player.wait(4)
+  _ = player.press("w".repeat(12) + "t")
+  player.wait(1)
+  expect player.press("a".repeat(20)).contains("Hottest spot 11")
+  screens.check_commission(player.game)
+}
+
 test "the card asks for a new sheet once impurities have spoiled the edge" {
   var player = Player {}
   screen = player.press("s".repeat(8) + "a".repeat(13) + "iiiiiiiiiidd".repeat(14))
