@@ -177,6 +177,15 @@ test "the largest piece counts, even if another citizen is larger" {
   expect crystal_percent(sheet) == 39 and verdict_on("gem", sheet) is :unfinished
 }
 
+test "the card says whose the largest piece is, even if another citizen is larger" {
+  expect card_for("gem", cut_by(columns(15, 35))).contains("Held by ■ Bram Anvil")
+}
+
+test "of two equal pieces, the elder's is the largest, wherever it lies" {
+  sheet = cut_by(each(columns(0, 25), columns(26, 51)))
+  expect card_for("gem", sheet).contains("Held by ■ Ada Ferrite")
+}
+
 test "the chisel is refused if its edge is fine but its crystal is cut" {
   sheet = shattered(cut_by(columns(24, 24)), columns(48, 51))
   expect order_book[4].wishes.map(wish => wish.progress(sheet)) == [100, 46]

@@ -1,7 +1,7 @@
 // Which cells hang together. A grain that's been cut is still one citizen, but has several pieces.
 import graph
 import ./grid { Side, Spot, cell_count }
-import ./sheet { Cell }
+import ./sheet { Cell, GrainId }
 
 // This has its own numbers, so that a slip in grid can't change it too.
 pub spec fn share_a_side(a: Spot, b: Spot) -> Bool {
@@ -82,6 +82,16 @@ proof fn fits_in_piece(cells: [Cell], piece: [Spot], spots: [Spot]) {
   pigeonhole(spots, spot => spot, piece)
 }
 
+// They're the same size, and the first belongs to an elder grain.
+spec fn wins_tie(cells: [Cell], spots: [Spot], others: [Spot]) -> Bool {
+  cells.size == cell_count
+    and spots.size == others.size
+    and spots.size > 0
+    and cells[spots[0]] is :metal(id)
+    and cells[others[0]] is :metal(other)
+    and id < other
+}
+
 // The cells of the largest piece, whoever it belongs to. There are none if there's no metal.
 pub fn largest(cells: [Cell]) -> List<Spot> {
   require cells.size == cell_count
@@ -90,11 +100,17 @@ pub fn largest(cells: [Cell]) -> List<Spot> {
     if hang_together(cells, spots) { spots.size <= result.size }
   }
 
+  claim every spots: List<Spot> {
+    if hang_together(cells, spots) { not wins_tie(cells, spots, result) }
+  }
+
   var best = List<Spot>(), is_counted = List.filled(cell_count, false)
   for start in 0..cell_count {
     invariant every spot in 0..start { is_counted[spot] or cells[spot] is :impurity }
     invariant every spots: List<Spot> {
-      if hang_together(cells, spots) and spots.size > best.size { not is_counted[spots[0]] }
+      if hang_together(cells, spots) and (spots.size > best.size or wins_tie(cells, spots, best)) {
+        not is_counted[spots[0]]
+      }
     }
 
     if is_counted[start] or cells[start] is :impurity { continue }
@@ -116,11 +132,20 @@ pub fn largest(cells: [Cell]) -> List<Spot> {
       is_counted[spot] = true
     }
 
-    if piece.size > best.size { best = piece }
+    is_elder =
+      holder(cells, piece) is some(id) and holder(cells, best) is some(other) and id < other
+    if piece.size > best.size or (piece.size == best.size and is_elder) { best = piece }
   }
 
   best
 }
+
+fn holder(cells: [Cell], piece: [Spot]) -> GrainId? {
+  if piece.first() is some(spot) and cells[spot] is :metal(id) { id } else { none }
+}
+
+// Whose the largest piece is, taking the elder on a tie.
+pub fn holder_of_largest(cells: [Cell]) -> GrainId? { holder(cells, largest(cells)) }
 
 // The largest stretch of metal, whatever its grains. No piece can ever grow larger than this.
 pub fn largest_stretch(cells: [Cell]) -> List<Spot> {

@@ -30,9 +30,9 @@ fn count_areas(sheet: Sheet) -> Map<Int, Int> {
   areas
 }
 
-// The size of the largest group of metal cells. Each cell starts with its own label, and joined
-// neighbors take the lower of their two until nothing changes.
-fn largest_group(sheet: Sheet, are_joined: fn(Cell, Cell) -> Bool) -> Int {
+// The size of each group of metal cells, by its first cell. Each cell starts with its own label,
+// and joined neighbors take the lower of their two until nothing changes.
+fn group_sizes(sheet: Sheet, are_joined: fn(Cell, Cell) -> Bool) -> Map<Int, Int> {
   metal = spots_where(spot => sheet.cells[spot] is :metal(_))
   across = metal.filter(spot => spot % 52 < 51).map(spot => (spot, spot + 1))
   down = metal.filter(spot => spot / 52 < 35).map(spot => (spot, spot + 52))
@@ -48,10 +48,23 @@ fn largest_group(sheet: Sheet, are_joined: fn(Cell, Cell) -> Bool) -> Int {
 
   var sizes = Map<Int, Int>()
   for spot in metal { sizes.increment(labels[spot]) }
-  sizes.values().max() else 0
+  sizes
+}
+
+fn largest_group(sheet: Sheet, are_joined: fn(Cell, Cell) -> Bool) -> Int {
+  group_sizes(sheet, are_joined).values().max() else 0
 }
 
 pub fn count_largest_piece(sheet: Sheet) -> Int { largest_group(sheet, (a, b) => a == b) }
+
+fn crystal_holder(game: App) -> Text {
+  sizes = group_sizes(game.shop.sheet, (a, b) => a == b)
+  largest = sizes.values().max()
+  holders = sizes.keys()
+    .filter(spot => sizes[spot] == largest)
+    .filter_map(spot => game.shop.sheet.grain_at(spot))
+  if holders.min() is some(elder) { "■ {game.shop.town.name(elder)}" } else { "nobody" }
+}
 
 table Goal | label: Str {
   top      | "Fine top edge"
@@ -99,6 +112,10 @@ pub fn check_commission(game: App) {
   for (goal, target) in goals {
     check_goal(frame, line, goal, goal.percent(sheet), target)
     line += 2
+    if goal is :crystal {
+      expect card[line] == "Held by {crystal_holder(game)}"
+      line += 1
+    }
   }
 
   expected = advice_for(game, goals)

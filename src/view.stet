@@ -8,6 +8,7 @@ import ./commissions { Verdict, Wish, order_book }
 import ./grid { Side }
 import ./growth
 import ./picture
+import ./pieces
 import ./sheet { GrainId }
 import ./town { Entry, Event, Town }
 import ./workshop { Workshop }
@@ -244,6 +245,8 @@ fn commission_card(game: App) {
       ui.progress_bar(min(progress, wish.target()), wish.target(), style: style)
       ui.label("needs {wish.target()}%", style: style)
     })
+
+    if wish is :giant(_) { crystal_holder_line(game.shop) }
   }
 
   if verdict is :too_hot {
@@ -254,6 +257,14 @@ fn commission_card(game: App) {
   ui.text(advice(verdict, next_wish, next_wish.is_in_pieces(sheet)), style: Style {
     color: :cyan,
     bold: verdict is :accepted,
+  })
+}
+
+fn crystal_holder_line(shop: Workshop) {
+  id = pieces.holder_of_largest(shop.sheet.cells) else return ui.label("Held by nobody")
+  ui.row(gap: 1, () => {
+    ui.label("Held by")
+    name_tag(shop.town, id)
   })
 }
 
