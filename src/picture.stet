@@ -178,30 +178,26 @@ fn add_names(edit lettering: Lettering, shop: Workshop, scale: Scale) {
   }
 }
 
-// The places of the dots, which mark metal that's still too coarse, on the edges that a commission
-// asks for.
-fn dotted_places(sheet: Sheet, scale: Scale, edges: [Side]) -> Set<(Int, Int)> {
-  var places = Set<(Int, Int)>()
-  for spot in 0..grid.cell_count {
-    is_coarse = sheet.cells[spot] is :metal(_) and not commissions.is_fine(sheet, spot)
-    if is_coarse and edges.any(side => commissions.is_on_edge(spot, side)) {
-      places.add(scale.place_of(spot))
-    }
-  }
-
-  places
+// Dots mark metal that's still too coarse, on the edges that a commission asks for.
+fn is_dotted(sheet: Sheet, scale: Scale, edges: [Side], column: Size, row: Size) -> Bool {
+  (upper, lower) = scale.spots_behind(column, row)
+  [upper, lower].any(spot => {
+    edges.any(side => commissions.is_on_edge(spot, side))
+      and sheet.cells[spot] is :metal(_)
+      and not commissions.is_fine(sheet, spot)
+  })
 }
 
 pub fn draw(edit frame: Frame, shop: Workshop, edges: [Side], has_color: Bool) {
   scale = Scale.fitting(frame.columns, frame.rows)
-  dots = dotted_places(shop.sheet, scale, edges)
   var lettering: Lettering = Map()
   add_names(edit lettering, shop, scale)
   lettering[scale.place_of(shop.hand)] = '+'
 
   for row in 0..scale.height / 2 {
     for column in 0..scale.width {
-      (letter, has_dot) = (lettering.get((column, row)), dots.has((column, row)))
+      letter = lettering.get((column, row))
+      has_dot = is_dotted(shop.sheet, scale, edges, column, row)
       if has_color {
         paint(edit frame, shop, scale, column, row, letter else if has_dot { dot } else { none })
       } else {

@@ -52,7 +52,7 @@ test "only the edge that's wanted is dotted" {
   for at, row in rows { expect row.contains("·") == (at >= 16) }
 }
 
-// Otherwise a dot for a coarse cell, or the hand, could land on the metal next to it.
+// Otherwise the hand could land on the metal next to it.
 test "what's written on a cell lands on a character that shows that cell" {
   scale = Scale.fitting(each(52..=160), 99)
   for spot in 0..grid.cell_count {
@@ -215,6 +215,34 @@ test "without color, the ring goes all around what the hammer marks" (
     if is_outermost { expect shown[row][column].0 == 'o' }
     if not spots.any(spot => marks[spot]) { expect shown[row][column].0 != 'o' }
   })
+}
+
+fn check_dots(columns: Columns, has_color: Bool, edge: Side) {
+  shop = Workshop.new(1)
+  (shown, written) =
+    (characters_of(shop, columns, has_color, [edge]), written_places(shop, columns))
+  each_character(columns, (column, row, spots) => {
+    if written.has((column, row)) { return }
+    is_coarse = spots.any(spot => {
+      commissions.is_on_edge(spot, edge)
+        and shop.sheet.cells[spot] is :metal(id)
+        and shop.sheet.area(id) > 20
+    })
+
+    expect (shown[row][column].0 == '·') == is_coarse
+  })
+}
+
+test "at 120 by 40, the dots leave no gaps in coarse metal" {
+  check_dots(92, each(true, false), each(Side.all))
+}
+
+test "at any size, the dots leave no gaps in coarse metal" (
+  columns: Columns,
+  has_color: Bool,
+  edge: Side,
+) {
+  check_dots(columns, has_color, edge)
 }
 
 fn brightness(color: tui.Color) -> Int {
