@@ -105,7 +105,7 @@ fn pixel(shop: Workshop, scale: Scale, x: Size, y: Size, mark: Tint) -> Tint {
 
   var tint = grain_tint(id).at_temperature(shop.temperatures.at(spot))
   if shop.sheet.hammered[spot] { tint = tint.mix(mark, 0.25) }
-  if is_border(shop, scale, x, y, id) { tint = tint.mix(soot, 0.22) }
+  if is_border(shop, scale, x, y, id) { tint = tint.mix(soot, 0.45) }
   if is_rim_of_reach(shop, spot) { tint = tint.mix(chalk, 0.55) }
   tint
 }
@@ -117,7 +117,8 @@ fn paint(edit frame: Frame, shop: Workshop, scale: Scale, x: Size, row: Size, le
   upper_mark = if letter is none { checker(x, 2 * row) } else { lower_mark }
   upper = pixel(shop, scale, x, 2 * row, upper_mark)
   lower = pixel(shop, scale, x, 2 * row + 1, lower_mark)
-  (ink, paper) = if letter is none { (upper, lower) } else { (soot, upper.mix(lower, 0.5)) }
+  paper = if letter is none { lower } else { upper.mix(lower, 0.5) }
+  ink = if letter is none { upper } else if paper.lightness < 0.5 { chalk } else { soot }
   frame.put(x, row, "{letter else '▀'}", Style { color: ink.color(), background: paper.color() })
 }
 

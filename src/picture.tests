@@ -313,3 +313,47 @@ test "in color, hammered metal is lighter and darker by turns, whatever is writt
     if changes.get((column + 1, row)) is some(next) { expect change * next < 0 }
   }
 }
+
+// From 0 for black to 1 for white, in steps that look even.
+fn lightness(color: tui.Color) -> F64 {
+  :rgb(red, green, blue) = color else panic("the picture is in true color")
+  colors.rgb(red, green, blue).to_oklab().0
+}
+
+test "a border is far darker than the grains on both sides, and far lighter than an impurity" {
+  var shop = Workshop.new(each(1..4))
+  for _ in 0..each(0..3) { shop.turn_furnace() }
+  pass_days(edit shop, each(0, 3))
+
+  sheet = shop.sheet
+  var borders = Map<Spot, F64>(), insides = Map<Spot, F64>()
+  for spot, color in colors_of(shop) {
+    if is_rim_of_reach(shop, spot) { continue }
+    has_border = [Side.east, :south].any(side => {
+      grid.neighbor(spot, side) is some(next) and sheet.cells[next] != sheet.cells[spot]
+    })
+
+    if has_border { borders[spot] = lightness(color) } else { insides[spot] = lightness(color) }
+  }
+
+  expect borders.size > 300
+  for spot, border in borders {
+    expect border > soot.lightness + 0.2
+    for inside in grid.disc(spot, 1).filter_map(near => insides.get(near)) {
+      expect inside > border + 0.13
+    }
+  }
+}
+
+test "the hand, names and dots stand out, even on a border or an impurity" (hand: Spot) {
+  var shop = Workshop.new(1)
+  move_to(edit shop, hand)
+  while shop.sheet.cells[hand] is :metal(_) { shop.sprinkle() }
+  for line in characters_of(shop, 52, true, [:south])[..18] {
+    for (letter, style) in line {
+      if letter != '▀' {
+        expect (lightness(style.color) - lightness(style.background)).abs() > 0.35
+      }
+    }
+  }
+}
