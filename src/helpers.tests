@@ -10,6 +10,17 @@ pub fn plant_grain(edit sheet: Sheet, spots: [Spot]) {
   sheet.give_birth(spots)
 }
 
+// Grains 1, 2 and so on have these areas, along the rows from the top left. Grain 0 has the rest.
+pub fn with_areas(areas: [Int]) -> Sheet {
+  var sheet = Sheet.single_crystal(), start = 0
+  for area in areas {
+    plant_grain(edit sheet, spots_where(spot => start <= spot < start + area))
+    start += area
+  }
+
+  sheet
+}
+
 // A line of cells from one spot to the sheet's edge. It's diagonal if its two sides are at right
 // angles. Few kinds of cell, so that strokes often cut a grain or join up with one.
 pub data Stroke { start: Spot, heading: (Side, Side), is_two_way: Bool, paint: Paint }

@@ -13,7 +13,7 @@ fn chronicle_page(city: Town) {
 }
 
 fn census_page(shop: Workshop) {
-  ranking = shop.sheet.areas.keys().sorted_by(id => (-shop.sheet.area(id), id))
+  ranking = shop.sheet.ranking()
   oldest = shop.town.oldest()
   ui.panel("The census", () => {
     ui.scroll_list("census", ranking.size, at => {

@@ -69,6 +69,9 @@ pub fn Sheet.grain_at(self, spot: Spot) -> GrainId? {
 // A grain that has been lost has no area.
 pub fn Sheet.area(self, id: GrainId) -> Int { @areas.get(id) else 0 }
 
+// The living, in the census's order: the largest first, and the elder on a tie.
+pub fn Sheet.ranking(self) -> List<GrainId> { @areas.keys().sorted_by(id => (-@area(id), id)) }
+
 // Gives a cell to the grain on one side of it. Does nothing unless both cells are metal.
 pub fn Sheet.join(edit self, spot: Spot, side: Side) {
   other = grid.neighbor(spot, side) else return
