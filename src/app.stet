@@ -35,9 +35,11 @@ pub fn App.new(seed: Int) -> App {
   App { shop: Workshop.new(seeds.next()), seeds }
 }
 
-// Starts a new city on a fresh sheet. What has been delivered stays delivered.
+// Starts a new city on a fresh sheet. What has been delivered stays delivered, and an open petition
+// fails.
 pub fn App.melt_down(edit self) {
-  @shop = Workshop.new(@seeds.next())
+  @shop.give_up_petition()
+  @shop = Workshop.new(@seeds.next(), @shop.docket.tally)
   @question = none
 }
 

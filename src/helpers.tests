@@ -21,6 +21,22 @@ pub fn with_areas(areas: [Int]) -> Sheet {
   sheet
 }
 
+// Five citizens. Grains 1, 2 and 3 have 21 cells each, at the left of the top six rows, and
+// impurities have the rest of those rows. Grains 0 and 4 have half each of what's below.
+pub fn with_walled_citizens() -> Sheet {
+  var sheet = Sheet.single_crystal()
+  for row in [0, 2, 4] {
+    plant_grain(edit sheet, spots_where(spot => spot / 52 == row and spot % 52 < 21))
+  }
+
+  for spot in spots_where(spot => spot / 52 < 6 and sheet.grain_at(spot) == 0) {
+    sheet.add_impurity(spot)
+  }
+
+  plant_grain(edit sheet, spots_where(spot => spot / 52 >= 6 and spot % 52 < 26))
+  sheet
+}
+
 // A line of cells from one spot to the sheet's edge. It's diagonal if its two sides are at right
 // angles. Few kinds of cell, so that strokes often cut a grain or join up with one.
 pub data Stroke { start: Spot, heading: (Side, Side), is_two_way: Bool, paint: Paint }
@@ -46,6 +62,11 @@ pub fn painted(strokes: [Stroke]) -> Sheet {
 
 pub fn pass_days(edit shop: Workshop, days: Size) {
   for _ in 0..days * workshop.steps_per_day { shop.step() }
+}
+
+// Of a day.
+pub fn pass_tenths(edit shop: Workshop, tenths: Size) {
+  for _ in 0..tenths * workshop.steps_per_day / 10 { shop.step() }
 }
 
 pub fn move_to(edit shop: Workshop, spot: Spot) {

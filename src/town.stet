@@ -2,6 +2,7 @@
 // happened by comparing the sheet before and after a change.
 import ./grid { cell_count }
 import ./names
+import ./petitions { Outcome, Petition }
 import ./sheet { GrainId, Sheet, nobody_returned }
 
 pub type Day = Size
@@ -15,6 +16,8 @@ pub type Event =
   | became_oldest(grain: GrainId, age: Int)
   | left_alone(grain: GrainId)
   | delivered(piece: Text)
+  | petition_accepted(Petition)
+  | petition_ended(Petition, Outcome)
 
 pub data Entry { day: Day, event: Event }
 
@@ -152,6 +155,12 @@ pub fn Town.observe(edit self, before: Sheet, after: Sheet) {
 
 pub fn Town.record_delivery(edit self, piece: Str) { @record(:delivered(piece)) }
 
+pub fn Town.record_petition(edit self, petition: Petition) { @record(:petition_accepted(petition)) }
+
+pub fn Town.record_outcome(edit self, petition: Petition, outcome: Outcome) {
+  @record(:petition_ended(petition, outcome))
+}
+
 fn Town.record(edit self, event: Event) {
   claim every id: GrainId {
     @births_of(id) == (old self).births_of(id) + Int(event is :born(child, _) and child == id)
@@ -222,7 +231,33 @@ pub fn Town.tell(self, event: Event) -> Text {
     :became_oldest(grain, age) => "{@name(grain)} is now the oldest survivor, at {days(age)}."
     :left_alone(grain) => "{@name(grain)} has no neighbors left, and is the whole city."
     :delivered(piece) => "{piece} is delivered, and the city rings its bells."
+    :petition_accepted(petition) =>
+      "{petition.kind.title} is accepted, a petition from {@petitioners(petition)}."
+    :petition_ended(petition, outcome) => @tell_outcome(petition, outcome)
   }
+}
+
+// The reason comes before the names, since the news cuts off a long entry.
+fn Town.tell_outcome(self, petition: Petition, outcome: Outcome) -> Text {
+  reason = match outcome {
+    :granted => return "{petition.kind.title} is granted to {@petitioners(petition)}."
+    :lost(citizen) => "{@name(citizen)} is lost"
+    :too_many_impurities => "there are too many impurities"
+    :out_of_time => "its time has run out"
+    :given_up => "it is given up"
+  }
+
+  "{petition.kind.title} fails, as {reason}. It was for {@petitioners(petition)}."
+}
+
+fn Town.petitioners(self, petition: Petition) -> Text {
+  listed(petition.citizens.map(id => @name(id)))
+}
+
+// As in "Ada, Bram and Cleo".
+pub fn listed(items: [Text]) -> Text {
+  if items.size < 2 { return items.join("") }
+  "{items[..items.size - 1].join(", ")} and {items[items.size - 1]}"
 }
 
 pub fn days(count: Int) -> Text { count.with_noun("day", "days") }

@@ -282,10 +282,11 @@ fn name_tag(city: Town, id: GrainId) {
 }
 
 table event_style(event: Event) -> Style {
-  :born(_, _)    => Style { color: :green }
-  :delivered(_)  => Style { color: :cyan, bold: true }
-  :lost(_, _, _) => Style {}
+  :born(_, _)                                    => Style { color: :green }
+  :delivered(_)                                  => Style { color: :cyan, bold: true }
+  :lost(_, _, _)                                 => Style {}
   :founded(_) or :became_oldest(_, _) or :left_alone(_) => Style { color: :yellow }
+  :petition_accepted(_) or :petition_ended(_, _) => Style { color: :magenta, bold: true }
 }
 
 fn chronicle_line(city: Town, entry: Entry, wraps: Bool) {

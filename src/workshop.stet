@@ -1,9 +1,11 @@
 // One sheet on the bench: the player's tools, and the passing of time. The same seed and the same
 // actions always give the same city.
 import random { Rng }
+import ./docket { Docket, Tally }
 import ./grid { Side, Spot }
 import ./growth
 import ./heat { Degrees, Heat, PerMille }
+import ./petitions { Kind }
 import ./sheet { Sheet, nobody_returned }
 import ./town { Town }
 
@@ -35,6 +37,7 @@ pub type Workshop {
   pub readonly sheet: Sheet,
   pub readonly temperatures: Heat,
   pub readonly town: Town,
+  pub readonly docket: Docket,
   // The center of every tool.
   pub readonly hand: Spot = grid.middle,
   pub readonly reach: Reach = :medium,
@@ -70,13 +73,20 @@ spec fn Workshop.reaches(self, spot: Spot) -> Bool {
   grid.is_in_circle(spot, @hand, diameter)
 }
 
-pub fn Workshop.new(seed: i128) -> Workshop {
+// The tally is of the petitions on earlier sheets.
+pub fn Workshop.new(seed: i128, tally: Tally = Tally {}) -> Workshop {
   claim not result.sheet.hammered.has(true)
 
   var rng = random.new(seed)
   sheet = Sheet.cast(founder_count, edit rng)
   town = Town.new(sheet, first_name: rng.below(1000))
-  Workshop { sheet, temperatures: Heat.new(Furnace.warm.degrees), town, rng }
+  Workshop {
+    sheet,
+    temperatures: Heat.new(Furnace.warm.degrees),
+    town,
+    docket: Docket.new(tally),
+    rng,
+  }
 }
 
 pub fn Workshop.within_reach(self) -> List<Spot> {
@@ -130,9 +140,13 @@ pub fn Workshop.sprinkle(edit self) {
   }
 
   @town.observe(before, @sheet)
+  @docket.judge(@sheet, edit @town)
 }
 
 pub fn Workshop.record_delivery(edit self, piece: Str) { @town.record_delivery(piece) }
+
+pub fn Workshop.accept_petition(edit self, kind: Kind) { @docket.accept(kind, @sheet, edit @town) }
+pub fn Workshop.give_up_petition(edit self) { @docket.give_up(edit @town) }
 
 pub fn Workshop.step(edit self) {
   // **No grain jumps.**
@@ -170,6 +184,9 @@ pub fn Workshop.step(edit self) {
   growth.shift_borders(edit @sheet, @temperatures, edit @rng)
   growth.recrystallize(edit @sheet, @temperatures, edit @rng)
   @town.observe(before, @sheet)
+
+  @docket.count_step(@furnace, @jet)
+  @docket.judge(@sheet, edit @town)
 
   @steps_today = (@steps_today + 1) % steps_per_day
   if @steps_today == 0 { @town.start_next_day() }

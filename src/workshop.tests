@@ -40,7 +40,7 @@ fn check_chronicle(shop: Workshop) {
         oldest = id
       }
       :left_alone(id) => expect living.keys() == [id]
-      :delivered(_) => {}
+      :delivered(_) | :petition_accepted(_) | :petition_ended(_, _) => {}
     }
   }
 
@@ -160,5 +160,18 @@ test "nobody is born without the hammer, however hot it gets" {
 // A workshop whose sheet was laid out by hand, and is cold.
 pub fn with_cold_sheet(sheet: Sheet) -> Workshop {
   town = Town.new(sheet, first_name: 0)
-  Workshop { sheet, temperatures: Heat.new(heat.room), town, furnace: :off, rng: random.new(1) }
+  Workshop {
+    sheet,
+    temperatures: Heat.new(heat.room),
+    town,
+    docket: Docket.new(Tally {}),
+    furnace: :off,
+    rng: random.new(1),
+  }
+}
+
+pub fn with_petition(take shop: Workshop, petition: petitions.Petition) -> Workshop {
+  shop.docket = docket.opened(petition, shop.sheet)
+  shop.town.record_petition(petition)
+  shop
 }

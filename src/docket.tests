@@ -1,0 +1,155 @@
+import ./app
+import ./grid
+import ./helpers { move_to, pass_days, pass_tenths, with_areas, with_walled_citizens }
+import ./workshop { Workshop }
+
+fn news(shop: Workshop) -> List<Text> {
+  shop.town.chronicle.map(entry => shop.town.tell(entry.event))
+}
+
+// Whole days of the 30, and days left.
+fn progress(shop: Workshop) -> (Int, Int)? {
+  attempt = try shop.docket.open
+  (attempt.days_endured(), attempt.days_left())
+}
+
+// The petition is accepted in the middle of a day, and its citizens can't be lost.
+fn walled_in(kind: Kind, furnace: Furnace) -> Workshop {
+  var shop = workshop.with_cold_sheet(with_walled_citizens())
+  pass_tenths(edit shop, 5)
+  while shop.furnace != furnace { shop.turn_furnace() }
+  shop.accept_petition(kind)
+  shop
+}
+
+test "a Wall is granted after 30 hot days, once, and switching costs nothing if no time passes" {
+  var shop = walled_in(:wall, :hot)
+  expect shop.docket.open?.spare_impurities(shop.sheet) == 24
+  pass_tenths(edit shop, 299)
+  for _ in 0..3 { shop.turn_furnace() }
+  for _ in 0..2 { shop.toggle_jet(:water) }
+  expect progress(shop) == (29, 31)
+
+  pass_tenths(edit shop, 1)
+  expect shop.docket.open is none and news(shop).last() == "Wall is granted to Dov Lattice."
+  pass_days(edit shop, 1)
+  shop.give_up_petition()
+  expect shop.docket.tally == Tally { granted: 1 }
+}
+
+test "water anywhere starts a Wall's 30 days again, but not a Shelter's, and the torch doesn't" {
+  (kind, jet, days) = each((Kind.wall, Jet.water, 0), (:shelter, :water, 20), (:wall, :torch, 20))
+  var shop = walled_in(kind, :hot)
+  pass_days(edit shop, 20)
+  move_to(edit shop, grid.cell_count - 1)
+  shop.toggle_jet(jet)
+  pass_tenths(edit shop, 1)
+  expect progress(shop) == (days, 40)
+}
+
+test "the 30 days start again after one step with the furnace off or warm" {
+  var shop = walled_in(each(:shelter, :wall), :hot)
+  pass_days(edit shop, 2)
+  for _ in 0..each(1, 2) { shop.turn_furnace() }
+  shop.step()
+  expect progress(shop) == (0, 58)
+}
+
+test "a Wall that's hot after 30 days is granted as the 60 end, and after 30.1 it fails" {
+  (warm_tenths, ending) = each(
+    (300, "Wall is granted to Dov Lattice."),
+    (301, "Wall fails, as its time has run out. It was for Dov Lattice."),
+  )
+
+  var shop = walled_in(:wall, :warm)
+  pass_tenths(edit shop, warm_tenths)
+  shop.turn_furnace()
+  pass_tenths(edit shop, 599 - warm_tenths)
+  expect progress(shop) == (29, 1)
+  pass_tenths(edit shop, 1)
+  expect shop.docket.open is none and news(shop).last() == ending
+}
+
+test "a hot furnace fails Shelter once, at the first loss, and leaves the metal as it would be" {
+  var shop = app.App.new(1).shop, unasked = app.App.new(1).shop
+  shop.accept_petition(:shelter)
+  shop.turn_furnace()
+  unasked.turn_furnace()
+  pass_days(edit shop, 30)
+  pass_days(edit unasked, 30)
+  expect (shop.sheet, shop.temperatures) == (unasked.sheet, unasked.temperatures)
+
+  chronicle = shop.town.chronicle
+  losses = chronicle.filter(entry => entry.event is :lost(id, _, _) and shop.docket.named.has(id))
+  expect losses.size > 1 and shop.docket.tally == Tally { failed: 1 }
+  expect chronicle.size == unasked.town.chronicle.size + 2
+  expect chronicle.find(losses[0]) is some(at)
+    and losses[0].event is :lost(first, _, _)
+    and news(shop)[at + 1]
+      == "Shelter fails, as {shop.town.name(first)} is lost. "
+        + "It was for Peg Anvil, Teo Bellows and Ada Copper."
+}
+
+test "the 25th impurity fails a petition at once, and a pinch on impurities uses up nothing" {
+  var shop = walled_in(each(Kind.all), :off)
+  for pinch in 0..6 {
+    move_to(edit shop, (20 + pinch / 3 * 10) * 52 + 10 + pinch % 3 * 10)
+    shop.sprinkle()
+  }
+
+  move_to(edit shop, 40)
+  shop.sprinkle()
+  expect shop.docket.open?.spare_impurities(shop.sheet) == 0
+
+  // A narrow pinch in a corner is one impurity.
+  for _ in 0..2 { shop.change_reach() }
+  move_to(edit shop, grid.cell_count - 1)
+  shop.sprinkle()
+  expect shop.sheet.impurities == with_walled_citizens().impurities + 25
+  expect shop.docket.tally == Tally { failed: 1 }
+  expect news(shop).last() is some(line)
+    and line.contains("fails, as there are too many impurities")
+}
+
+// A petition is open for one citizen, and the only metal within reach is the top left cell.
+fn at_the_corner(take sheet: Sheet, kind: Kind, citizen: GrainId) -> Workshop {
+  for spot in grid.disc(0, 4)[1..] { sheet.add_impurity(spot) }
+  var shop =
+    workshop.with_petition(workshop.with_cold_sheet(sheet), Petition { kind, citizens: [citizen] })
+  move_to(edit shop, 0)
+  shop
+}
+
+fn bury_the_corner(edit shop: Workshop) {
+  while shop.sheet.cells[0] is :metal(_) {
+    expect shop.docket.open is not none
+    shop.sprinkle()
+  }
+}
+
+test "burying a petitioner's last cell fails it at once" {
+  var shop = at_the_corner(with_areas([1]), each(Kind.all), 1)
+  bury_the_corner(edit shop)
+  expect shop.docket.tally == Tally { failed: 1 }
+  expect news(shop).last() is some(line) and line.contains("fails, as Bram Anvil is lost")
+}
+
+test "an impurity that breaks a tie grants Ambition at once, and for good" {
+  // Impurities take 21 of grain 1's cells, which leaves it and grain 2 with 700 each.
+  var shop = at_the_corner(with_areas([721, 700]), :ambition, 2)
+  bury_the_corner(edit shop)
+  expect news(shop).last() == "Ambition is granted to Cleo Cobalt."
+
+  while shop.sheet.cells.find(:metal(2)) is some(spot) {
+    move_to(edit shop, spot)
+    shop.sprinkle()
+  }
+
+  expect shop.docket.tally == Tally { granted: 1 }
+}
+
+// For a sheet that was laid out by hand, whose citizens might not be the ones to ask.
+pub fn opened(petition: Petition, sheet: Sheet) -> Docket {
+  open = Attempt { petition, impurities_at_start: sheet.impurities }
+  Docket { open, tally: Tally {}, named: Set.of(petition.citizens) }
+}
