@@ -13,6 +13,7 @@ pub table Page | next: Page {
   chronicle    | :census
   census       | :sheet
   help         | :sheet
+  petitions    | :sheet
 }
 
 // What the player is asked before the city is lost.
@@ -41,6 +42,10 @@ pub fn App.melt_down(edit self) {
   @shop.give_up_petition()
   @shop = Workshop.new(@seeds.next(), @shop.docket.tally)
   @question = none
+}
+
+pub fn App.toggle_page(edit self, page: Page) {
+  @page = if @page == page { :sheet } else { page }
 }
 
 // Time stands still while the sheet is out of sight, so that a forgotten torch can't spoil it.

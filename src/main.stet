@@ -30,6 +30,14 @@ claim never uses App.melt_down except [view.melt_dialog]
 claim never uses ui.quit except [view.quit_dialog]
 claim never uses workshop.Workshop.new except [App.new, App.melt_down]
 
+// Only the player's keys accept a petition. Only they, or melting the city down, give one up.
+claim never uses workshop.Workshop.accept_petition except [view.handle_petition_keys]
+
+claim never uses workshop.Workshop.give_up_petition except [
+  view.handle_petition_keys,
+  App.melt_down,
+]
+
 // Heat, cool and hammer a city of crystal grains.
 data Options is cli.Cli {
   seed: Int?,  // cast the same sheet each time

@@ -41,12 +41,16 @@ const key_guide: List<(Text, Text)> = [
   ("r", "Change your tools' reach: medium, wide or narrow."),
   ("f", "Turn the furnace under the whole sheet: warm, hot or off."),
   ("enter", "Deliver a commission. The whole sheet has to be cold."),
+  (
+    "e",
+    "Read the citizens' petitions. There, 1, 2 or 3 accepts one, and x gives it up. Its citizens bear a * on the sheet.",
+  ),
 ]
 
 fn help_page() {
   ui.panel("How to play", padding: (1, 0), () => ui.scroll("help", () => ui.column(gap: 1, () => {
     ui.text(
-      "Metal is made of tiny crystals called grains, and each is a citizen of this city. Warm "
+      "Metal is made of tiny crystals called grains, and each is a citizen. Warm "
         + "borders shift to shorten themselves, so large citizens absorb small ones."
     )
     ui.column(() => {
@@ -60,8 +64,8 @@ fn help_page() {
 
     ui.text(
       "An edge is {commissions.edge_depth} cells deep, and it's fine where its grains have at most "
-        + "{commissions.fine_area} cells. Dots mark what's still coarse. Fresh grains don't last in "
-        + "great heat, so for the finest edge, hammer it cold, warm it briefly and cool it again."
+        + "{commissions.fine_area} cells. Dots mark what's still coarse. Great heat ruins fresh "
+        + "grains, so for the finest edge, hammer it cold, warm it briefly and cool it again."
     )
     ui.text(
       "A crystal has to be in one piece: cells of one grain, joined by shared sides. Corners and "

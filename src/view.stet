@@ -1,5 +1,5 @@
 // What the screen shows, and what each key does.
-part pages
+part pages, petition_view
 
 import extra/term_ui as ui
 import extra/tui { Key, Run, Style }
@@ -7,6 +7,7 @@ import ./app { App }
 import ./commissions { Verdict, Wish, order_book }
 import ./grid { Side }
 import ./growth
+import ./petitions { Kind, Petition }
 import ./picture
 import ./pieces
 import ./sheet { GrainId }
@@ -44,20 +45,21 @@ pub fn show(edit game: App, has_color: Bool) {
     :chronicle => chronicle_page(game.shop.town)
     :census => census_page(game.shop)
     :help => help_page()
+    :petitions => petitions_page(game.shop)
   }
 
   if game.page is :sheet {
     sheet_key_bar(game)
     handle_sheet_keys(edit game)
   } else {
-    reading_key_bar(game.page)
+    reading_key_bar(game)
   }
 
+  if game.page is :petitions { handle_petition_keys(edit game) }
   if ui.is_pressed(:tab) { game.page = game.page.next }
   if ui.is_pressed(:escape) { game.page = :sheet }
-  if ui.is_pressed(:char('?')) {
-    game.page = if game.page is :help { :sheet } else { :help }
-  }
+  if ui.is_pressed(:char('?')) { game.toggle_page(:help) }
+  if ui.is_pressed(:char('e')) { game.toggle_page(:petitions) }
 
   if ui.is_pressed(:char('q')) { game.question = :quit }
   match game.question {
@@ -81,6 +83,7 @@ fn melt_dialog(edit game: App) {
     ui.text(
       "Its citizens and its chronicle will be lost. Your commissions carry on with a fresh sheet."
     )
+    if game.shop.docket.open is not none { ui.text("The open petition will fail.", style: heading) }
     ui.row(gap: 2, () => {
       key_hint("y", "melt it")
       key_hint("n", "keep it")
@@ -140,16 +143,19 @@ fn sheet_key_bar(game: App) {
     key_hint("enter", "deliver")
     key_hint("p", "pause", is_on: game.is_paused)
     key_hint("tab", game.page.next.name)
+    key_hint("e", "petitions")
     key_hint("n", "new sheet")
     key_hint("?", "help")
     key_hint("q", "quit")
   })
 }
 
-fn reading_key_bar(page: app.Page) {
+fn reading_key_bar(game: App) {
   ui.row(gap: 2, () => {
+    if game.page is :petitions { petition_key_hint(game.shop) }
     key_hint("arrows", "scroll")
-    key_hint("tab", page.next.name)
+    key_hint("tab", game.page.next.name)
+    key_hint("e", if game.page is :petitions { "close" } else { "petitions" })
     key_hint("esc", "back")
     key_hint("q", "quit")
   })
@@ -225,7 +231,9 @@ table advice(verdict: Verdict, wish: Wish, is_in_pieces: Bool) -> Str {
 fn commission_card(game: App) {
   (some(order), some(verdict)) = (game.commission(), game.verdict()) else {
     ui.label("Master of the guild", style: heading)
-    return ui.text("Every commission has been delivered. The city is yours to play with.")
+    return ui.text(
+      "Every commission has been delivered. The city is yours to play with. Press e for its petitions."
+    )
   }
 
   sheet = game.shop.sheet
