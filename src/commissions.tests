@@ -198,6 +198,49 @@ test "the chisel's coarse edge gets the advice before its cut crystal" {
   expect card_for("chisel", cut_by(columns(24, 24))).contains("Hammer along the edge")
 }
 
+// Adds four small citizens, so that there are enough to ask for Shelter, and accepts it.
+fn chisel_with_shelter(take sheet: Sheet) -> App {
+  for row in 0..4 {
+    plant_grain(edit sheet, columns(0, 20).filter(spot => spot / 52 == row))
+  }
+
+  var game = app.with_cold_sheet(sheet, place_in_book("chisel"))
+  game.shop.accept_petition(:shelter)
+  game
+}
+
+test "at 80 by 24, both cards show in full under each of the chisel's advices" {
+  finished = shattered(Sheet.single_crystal(), columns(48, 51))
+  var walled = Sheet.single_crystal()
+  for spot in columns(24, 24) { walled.add_impurity(spot) }
+  (sheet, advice) = each(
+    (Sheet.single_crystal(), "Hammer along the edge, and keep it gently warm."),
+    (shattered(cut_by(columns(24, 47)), columns(48, 51)), "or hammer its rivals."),
+    (shattered(cut_by(columns(24, 24)), columns(48, 51)), "to join it up."),
+    (walled, "for a new sheet."),
+    (finished, "cool the hot spots."),
+    (finished, "Ready! Press Enter to deliver it."),
+  )
+
+  var game = chisel_with_shelter(sheet)
+  if advice.contains("hot spots") {
+    game.shop.toggle_jet(:torch)
+    game.advance()
+  }
+
+  expect screens.card_text(game).contains(advice)
+  screens.check_commission(game)
+  screens.check_petition(game)
+}
+
+test "delivering the chisel leaves Shelter open" {
+  var game = chisel_with_shelter(shattered(Sheet.single_crystal(), columns(48, 51)))
+  before = copy game.shop.docket
+  game.deliver()
+  expect game.delivered == 5 and game.shop.docket == before
+  screens.check_petition(game)
+}
+
 test "a grain of two small pieces is fine only if its whole area is" {
   expect is_fine(cut_by(top(10) + bottom(10)), 0)
   expect not is_fine(cut_by(top(15) + bottom(15)), 0)

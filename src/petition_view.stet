@@ -78,3 +78,31 @@ fn handle_petition_keys(edit game: App) {
 
   if ui.is_pressed(:char('x')) { game.shop.give_up_petition() }
 }
+
+fn petition_card(shop: Workshop, attempt: Attempt) {
+  petition = attempt.petition
+  progress = match petition.kind {
+    :shelter | :wall => "{attempt.days_endured()} of {petitions.days_to_endure} days"
+    :ambition => "be the largest"
+  }
+
+  ui.label("{petition.kind.title}: {progress}", style: heading)
+  for id in petition.citizens { area_line(shop, id) }
+  if petition.kind is :ambition and petition.largest_rival(shop.sheet) is some(rival) {
+    ui.label("Largest rival")
+    area_line(shop, rival)
+  }
+
+  ui.label("{town.days(attempt.days_left())} left")
+  ui.label("{attempt.spare_impurities(shop.sheet).with_noun("impurity", "impurities")} to spare")
+}
+
+fn area_line(shop: Workshop, id: GrainId) {
+  // The longest names leave room for a large area, but not for its unit.
+  area = shop.sheet.area(id)
+  has_room = "■ {shop.town.name(id)} {cells(area)}".char_count() <= sidebar_width
+  ui.row(gap: 1, () => {
+    name_tag(shop.town, id)
+    ui.label(if has_room { cells(area) } else { area.with_commas() }, style: muted)
+  })
+}

@@ -13,8 +13,8 @@ fn frame_of(take game: App, rows: Size = 24) -> Frame {
 }
 
 // The lines to the right of the picture.
-fn sidebar_of(frame: Frame) -> List<Text> {
-  frame.text().lines()[1..19].map(line => {
+fn sidebar_of(frame: Frame, rows: Size = 18) -> List<Text> {
+  frame.text().lines()[1..rows + 1].map(line => {
     line.pad_end(53).char_list()[53..].map(letter => "{letter}").join("")
   })
 }
@@ -125,7 +125,8 @@ pub fn check_commission(game: App) {
     line += 1
   }
 
-  advice = card[line..12].join(" ").trim()
+  end = if game.shop.docket.open is none { 12 } else { 11 }
+  advice = card[line..end].join(" ").trim()
   expect advice.starts_with(expected) and advice.ends_with(".")
   check_dots(frame, sheet, goals.map(((goal, _)) => goal))
 }
@@ -241,12 +242,51 @@ fn check_sheet_page(game: App) {
       + "{metal.with_noun("cell", "cells")}, {(1872 - metal).with_noun("impurity", "impurities")}"
 
   sidebar = sidebar_of(frame)
-  degrees = shop.temperatures.at(shop.hand)
-  here = citizens.first_where(citizen => shop.sheet.cells[shop.hand] == :metal(citizen.id))
-  expect sidebar[12] == if degrees < 300 { "Here: {degrees}°C, cold" } else { "Here: {degrees}°C" }
-  expect sidebar[13..15] == card_of(here, "An impurity")
+  check_under_hand(game, sidebar[12..15])
   expect sidebar[15] == "Oldest survivor"
   expect sidebar[16..18] == card_of(citizens.first(), "Nobody")
+}
+
+fn check_under_hand(game: App, lines: [Text]) {
+  shop = game.shop
+  degrees = shop.temperatures.at(shop.hand)
+  citizens = citizens_of(game)
+  here = citizens.first_where(citizen => shop.sheet.cells[shop.hand] == :metal(citizen.id))
+  expect lines[0] == if degrees < 300 { "Here: {degrees}°C, cold" } else { "Here: {degrees}°C" }
+  expect lines[1..] == card_of(here, "An impurity")
+}
+
+// The open petition's card, what's under the hand and the latest news are all there.
+pub fn check_petition(game: App) {
+  attempt = game.shop.docket.open else panic("a petition is open")
+  (citizens, frame) = (citizens_of(game), frame_of(game))
+  named = attempt.petition.citizens.flat_map(id => citizens.filter(citizen => citizen.id == id))
+  lines = named.map(citizen => "■ {citizen.name} {citizen.cells()}")
+  rival = citizens.filter(citizen => not named.has(citizen)).sorted_by(citizen => -citizen.area)[0]
+
+  sidebar = sidebar_of(frame, rows: 20)
+  expected: List<Text> = match attempt.petition.kind {
+    :shelter => ["Shelter: {attempt.steps_endured / 60} of 30 days", lines[0], lines[1], lines[2]]
+    :wall => ["", "", "Wall: {attempt.steps_endured / 60} of 30 days", lines[0]]
+    :ambition => [
+      "Ambition: be the largest",
+      lines[0],
+      "Largest rival",
+      "■ {rival.name} {rival.cells()}",
+    ]
+  }
+
+  gained = 1872 - citizens.sum(citizen => citizen.area) - attempt.impurities_at_start
+  expect sidebar[11..15] == expected
+  expect sidebar[15] == "{(3600 - attempt.steps_run).ceil_div(60).with_noun("day", "days")} left"
+  expect sidebar[16] == "{(24 - gained).with_noun("impurity", "impurities")} to spare"
+  check_under_hand(game, sidebar[17..20])
+
+  town = game.shop.town
+  latest = town.chronicle[town.chronicle.size - 1]
+  expect frame.text()
+    .lines()[21]
+    .starts_with("Day {latest.day}  {town.tell(latest.event)}".first_bytes(78))
 }
 
 fn check_census(game: App) {

@@ -7,7 +7,7 @@ import ./app { App }
 import ./commissions { Verdict, Wish, order_book }
 import ./grid { Side }
 import ./growth
-import ./petitions { Kind, Petition }
+import ./petitions { Attempt, Kind, Petition }
 import ./picture
 import ./pieces
 import ./sheet { GrainId }
@@ -16,6 +16,10 @@ import ./workshop { Workshop }
 
 const sidebar_width = 27
 const news_rows = 3
+
+// The rows that the longest commission, a petition and what's under the hand need together.
+const crowded_sidebar_rows = 20
+const oldest_survivor_rows = 3
 
 // The cells that the hand moves for one key.
 const stride = 2
@@ -178,36 +182,44 @@ fn title_bar(shop: Workshop) {
   })
 }
 
-// The sheet, with a sidebar beside it and the latest news below.
+// The sheet, with a sidebar beside it and the latest news below. On a short screen, the oldest
+// survivor and then the older news give way to a petition's card. The picture keeps its size.
 fn sheet_page(game: App, has_color: Bool) {
   ui.with_size((columns, rows) => {
     (width, height) =
       picture.size_within(max(columns - sidebar_width - 1, 0), max(rows - news_rows, 0))
+    has_petition = game.shop.docket.open is not none
+    spare_rows = rows - crowded_sidebar_rows
+    shows_oldest = not has_petition or spare_rows >= news_rows + oldest_survivor_rows
+    news_shown = if has_petition { spare_rows.clamp(1, news_rows) } else { news_rows }
+
     ui.row(height: :fill, gap: 1, () => {
       ui.canvas(
         width: :fixed(width),
         height: :fixed(height),
         (edit frame) => picture.draw(edit frame, game.shop, game.edges_wanted(), has_color),
       )
-      ui.column(width: :fill, () => sidebar(game))
+      ui.column(width: :fill, () => sidebar(game, shows_oldest))
     })
 
-    ui.column(height: :fixed(news_rows), () => {
-      for entry in game.shop.town.chronicle.last_items(news_rows) {
+    ui.column(height: :fixed(news_shown), () => {
+      for entry in game.shop.town.chronicle.last_items(news_shown) {
         chronicle_line(game.shop.town, entry, wraps: false)
       }
     })
   })
 }
 
-fn sidebar(game: App) {
+fn sidebar(game: App, shows_oldest: Bool) {
   commission_card(game)
   ui.spacer()
 
   shop = game.shop
+  if shop.docket.open is some(attempt) { petition_card(shop, attempt) }
   degrees = shop.temperatures.at(shop.hand)
   ui.label("Here: {degrees}°C{if growth.is_cold(degrees) { ", cold" } else { "" }}", style: heading)
   citizen_card(shop, shop.sheet.grain_at(shop.hand), absent: "An impurity")
+  if not shows_oldest { return }
   ui.label("Oldest survivor", style: heading)
   citizen_card(shop, shop.town.oldest(), absent: "Nobody")
 }

@@ -444,3 +444,42 @@ test "the help covers petitions, with no need to scroll" {
   expect prose(screen_after("?"))
     .contains("petitions. There, 1, 2 or 3 accepts one, and x gives it up.")
 }
+
+test "a petition's card starts at 0 of 30 days, with 60 left and 24 impurities to spare" {
+  screen = screen_after("pe1")
+  for part in [
+    "Shelter: 0 of 30 days",
+    "Peg Anvil 22 cells",
+    "Teo Bellows 22 cells",
+    "Ada Copper 21 cells",
+    "60 days left",
+    "24 impurities to spare",
+  ] {
+    expect screen.contains(part)
+  }
+}
+
+test "each petition's card follows the sheet" {
+  var player = Player {}
+  _ = player.press("fe" + each("1", "2", "3"))
+  for _ in 0..3 {
+    _ = player.press("i")
+    helpers.pass_tenths(edit player.game.shop, 5)
+    screens.check_petition(player.game)
+    screens.check_commission(player.game)
+  }
+}
+
+test "the oldest survivor and the older news give way to a petition only on a short screen" {
+  rows = each(24, 25, 26, 28, 29, 40)
+  var player = Player { session: ui.Session.new((80, rows)) }
+  screen = player.press("e1")
+  expect screen.contains("Oldest survivor") == (rows >= 29)
+  expect screen.contains("48 founders") == (rows >= 26)
+}
+
+test "the longest name and a large area fit on a petition's card" {
+  var player = Player { game: app.with_cold_sheet(helpers.with_areas([50, 40, 30, 21]), 0) }
+  player.game.shop = workshop.with_cold_sheet(player.game.shop.sheet, first_name: 97 * 23 + 14)
+  expect player.press("e3").contains("■ Otto Sterling 2 1,731\n")
+}

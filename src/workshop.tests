@@ -158,8 +158,8 @@ test "nobody is born without the hammer, however hot it gets" {
 }
 
 // A workshop whose sheet was laid out by hand, and is cold.
-pub fn with_cold_sheet(sheet: Sheet) -> Workshop {
-  town = Town.new(sheet, first_name: 0)
+pub fn with_cold_sheet(sheet: Sheet, first_name: Size = 0) -> Workshop {
+  town = Town.new(sheet, first_name)
   Workshop {
     sheet,
     temperatures: Heat.new(heat.room),
