@@ -19,6 +19,7 @@ const ember = Tint { lightness: 0.65, a: 0.2, b: 0.12 }
 const blaze = Tint { lightness: 0.95, a: 0.04, b: 0.19 }
 
 const dot = '·'
+const star = '*'
 
 fn Tint.mix(self, other: Tint, share: F64) -> Tint {
   Tint {
@@ -179,6 +180,33 @@ fn add_names(edit lettering: Lettering, shop: Workshop, scale: Scale) {
   }
 }
 
+// The characters that could bear a citizen's star, the best first. That's one that spares the
+// names, shows no other grain, and is near the citizen's middle.
+fn star_places(lettering: Lettering, sheet: Sheet, scale: Scale, id: GrainId) -> List<(Int, Int)> {
+  own = grid.spots().filter(spot => sheet.grain_at(spot) == id)
+  middle = grid.spot_at(own.sum(grid.column) / own.size, own.sum(grid.row) / own.size)
+    else panic("a grain's middle is on the sheet")
+  ranked = own.sorted_by(spot => {
+    (column, row) = scale.place_of(spot)
+    (upper, lower) = scale.spots_behind(column, row)
+    strangers = [upper, lower].count(shown => sheet.grain_at(shown) != id)
+    (lettering.has((column, row)), strangers, grid.distance_squared(spot, middle))
+  })
+
+  Set.of(ranked.map(spot => scale.place_of(spot))).keys()
+}
+
+// Two citizens can share a character, so whoever has the fewest left chooses next.
+fn add_stars(edit lettering: Lettering, sheet: Sheet, scale: Scale, citizens: [GrainId]) {
+  var waiting = citizens.map(id => star_places(lettering, sheet, scale, id))
+  while waiting.find_min_by(places => places.size) is some(next) {
+    // If none is left, each of its characters has a star already.
+    [chosen, ..] = waiting.remove(next) else continue
+    lettering[chosen] = star
+    for edit places in waiting { places.retain(place => place != chosen) }
+  }
+}
+
 // Dots mark metal that's still too coarse, on the edges that a commission asks for.
 fn is_dotted(sheet: Sheet, scale: Scale, edges: [Side], column: Size, row: Size) -> Bool {
   (upper, lower) = scale.spots_behind(column, row)
@@ -191,8 +219,14 @@ fn is_dotted(sheet: Sheet, scale: Scale, edges: [Side], column: Size, row: Size)
 
 pub fn draw(edit frame: Frame, shop: Workshop, edges: [Side], has_color: Bool) {
   scale = Scale.fitting(frame.columns, frame.rows)
+  if scale.height == 0 { return }
+
   var lettering: Lettering = Map()
   add_names(edit lettering, shop, scale)
+  if shop.docket.open is some(attempt) {
+    add_stars(edit lettering, shop.sheet, scale, attempt.petition.citizens)
+  }
+
   lettering[scale.place_of(shop.hand)] = '+'
 
   for row in 0..scale.height / 2 {

@@ -1,4 +1,5 @@
-import ./helpers { move_to, pass_days }
+import ./helpers { move_to, pass_days, plant_grain }
+import ./petitions { Kind, Petition }
 import ./workshop { Reach }
 
 fn drawn(shop: Workshop, size: (Int, Int), has_color: Bool, edges: [Side] = []) -> Text {
@@ -356,4 +357,91 @@ test "the hand, names and dots stand out, even on a border or an impurity" (hand
       }
     }
   }
+}
+
+// Each petitioner has a star, unless it's under the hand, and each star is on a petitioner.
+fn check_stars(shop: Workshop, columns: Columns, has_color: Bool) {
+  citizens = shop.docket.open?.petition.citizens else panic("a petition is open")
+  shown = characters_of(shop, columns, has_color, Side.all)
+  var marked = Set<GrainId>(), stars = 0
+  each_character(columns, (column, row, spots) => {
+    letter = shown[row][column].0
+    if letter is not '*' | '+' { return }
+    bearers = citizens.filter(id => spots.any(spot => shop.sheet.grain_at(spot) == id))
+    marked.extend(bearers)
+    if letter == '*' {
+      expect not bearers.is_empty()
+      stars += 1
+    }
+  })
+
+  expect marked == Set.of(citizens) and stars <= citizens.size
+}
+
+test "each petitioner bears a star, whatever else is on its cells" (
+  seed: u8,
+  kind: Kind,
+  hand: Spot,
+  columns: Columns,
+  has_color: Bool,
+) {
+  var shop = Workshop.new(seed)
+  shop.accept_petition(kind)
+  shop.change_reach()
+  move_to(edit shop, hand)
+  shop.hammer()
+  shop.sprinkle()
+  check_stars(shop, columns, has_color)
+}
+
+test "a star spares the names" {
+  var shop = Workshop.new(each(1..4))
+  size = each((52, 18), (92, 34))
+  before = drawn(shop, size, true)
+  shop.accept_petition(each(Kind.all))
+  after = drawn(shop, size, true)
+  expect after.contains("*") and after.replace("*", "▀") == before
+}
+
+// Shelter is open for citizens who have just these cells.
+fn sheltering(grains: [List<Spot>]) -> Workshop {
+  var sheet = Sheet.single_crystal()
+  for spots in grains { plant_grain(edit sheet, spots) }
+  workshop.with_petition(workshop.with_cold_sheet(sheet), Petition {
+    kind: :shelter,
+    citizens: [1, 2, 3],
+  })
+}
+
+test "a petitioner of one cell bears a star, even if another shares its character" (
+  columns: Columns,
+  has_color: Bool,
+) {
+  shop = sheltering([[0], [52], [1871]])
+  check_stars(shop, 52, has_color)
+  check_stars(shop, columns, has_color)
+}
+
+test "petitioners who share characters each have their own star, if there are enough" {
+  shop = each(sheltering([[0, 1], [52], [53, 2]]), sheltering([[0, 1], [2, 53], [52, 54]]))
+  expect drawn(shop, (52, 18), each(true, false)).starts_with("***")
+}
+
+test "only the hand hides a star, and not the ring, a hammer mark or an impurity" {
+  var sheet = Sheet.single_crystal()
+  plant_grain(edit sheet, [4])
+  sheet.add_impurity(52 + 4)
+  var shop =
+    workshop.with_petition(workshop.with_cold_sheet(sheet), Petition { kind: :wall, citizens: [1] })
+  hand = each(0..5)
+  move_to(edit shop, hand)
+  shop.hammer()
+  expect drawn(shop, (52, 18), each(true, false)).char_list()[4]
+    == if hand == 4 { '+' } else { '*' }
+}
+
+test "a small picture has a star even for a cell that it leaves out, and an empty one has none" {
+  shop = sheltering([[0], [51], [1871]])
+  expect drawn(shop, (13, 5), each(true, false)).count("*") == 3
+  expect drawn(shop, each((0, 0), (1, 1), (9, 0)), true).is_blank()
 }

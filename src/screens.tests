@@ -173,13 +173,13 @@ fn advice_for(game: App, goals: [(Goal, Int)]) -> Text {
   if is_cold { "Ready!" } else { "Now make it all cold" }
 }
 
-// A character shows two cells, and has a dot if either needs work, unless a name or the hand is
-// written there.
+// A character shows two cells, and has a dot if either needs work, unless a name, a star or the
+// hand is written there.
 fn check_dots(frame: Frame, sheet: Sheet, goals: [Goal]) {
   areas = count_areas(sheet)
   for line, text in frame.text().lines()[1..19] {
     for column, letter in text.char_list()[..52] {
-      if letter is 'A'..='Z' | 'a'..='z' | '+' { continue }
+      if letter is 'A'..='Z' | 'a'..='z' | '+' | '*' { continue }
       needs_work = [2 * line, 2 * line + 1].any(row => {
         goals.any(goal => goal.wants_fine(column, row))
           and sheet.cells[52 * row + column] is :metal(id)

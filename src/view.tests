@@ -447,6 +447,7 @@ test "the help covers petitions, with no need to scroll" {
 
 test "a petition's card starts at 0 of 30 days, with 60 left and 24 impurities to spare" {
   screen = screen_after("pe1")
+  expect screen.count("*") == 3
   for part in [
     "Shelter: 0 of 30 days",
     "Peg Anvil 22 cells",
