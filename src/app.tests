@@ -48,22 +48,14 @@ fn App.grow_giant(edit self, percent: commissions.Percent) {
   @set_furnace(:hot)
   for _ in 0..120 {
     if commissions.Wish.giant(percent).is_granted(@shop.sheet) { return }
-    if rng.choice(just_beyond_the_giant(@shop.sheet)) is some(spot) {
+    giant = @shop.sheet.areas.keys().max_by(id => @shop.sheet.area(id)) else panic("there's metal")
+    if rng.choice(helpers.just_beyond(@shop.sheet, giant)) is some(spot) {
       move_to(edit @shop, spot)
       @shop.hammer()
     }
 
     pass_days(edit @shop, 2)
   }
-}
-
-fn just_beyond_the_giant(sheet: Sheet) -> List<Spot> {
-  giant = sheet.areas.keys().max_by(id => sheet.area(id))
-  grid.spots().filter(spot => {
-    sheet.grain_at(spot) != giant
-      and grid.disc(spot, 3).all(near => sheet.grain_at(near) != giant)
-      and grid.disc(spot, 4).any(near => sheet.grain_at(near) == giant)
-  })
 }
 
 test "every commission can be delivered from one sheet" {

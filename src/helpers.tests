@@ -1,6 +1,6 @@
 // Ways for tests to lay out a sheet by hand, to move about on it, and to let time pass.
 import ./grid { Side, Spot }
-import ./sheet { Sheet }
+import ./sheet { GrainId, Sheet }
 import ./workshop { Workshop }
 
 pub fn spots_where(is_chosen: fn(Spot) -> Bool) -> List<Spot> { grid.spots().filter(is_chosen) }
@@ -74,4 +74,13 @@ pub fn move_to(edit shop: Workshop, spot: Spot) {
   shop.move_hand(:west, grid.width)
   shop.move_hand(:south, grid.row(spot))
   shop.move_hand(:east, grid.column(spot))
+}
+
+// Where a medium blow only grazes a grain.
+pub fn just_beyond(sheet: Sheet, id: GrainId) -> List<Spot> {
+  own = spots_where(spot => sheet.grain_at(spot) == id)
+  rim = own.filter(spot => grid.disc(spot, 1).any(near => sheet.grain_at(near) != id))
+  struck = Set.of(own + rim.flat_map(spot => grid.disc(spot, 3)))
+  grazed = Set.of(rim.flat_map(spot => grid.disc(spot, 4)))
+  spots_where(spot => grazed.has(spot) and not struck.has(spot))
 }
