@@ -39,6 +39,10 @@ pub fn App.new(seed: Int) -> App {
 // Starts a new city on a fresh sheet. What has been delivered stays delivered, and an open petition
 // fails.
 pub fn App.melt_down(edit self) {
+  claim @shop.docket.open is none and @shop.docket.tally.granted == old @shop.docket.tally.granted
+  claim @shop.docket.tally.failed
+    == old @shop.docket.tally.failed + Int((old @shop).docket.open is not none)
+
   @shop.give_up_petition()
   @shop = Workshop.new(@seeds.next(), @shop.docket.tally)
   @question = none

@@ -14,11 +14,43 @@ pub type Docket {
   pub readonly named: Set<GrainId> = Set(),
 }
 
+// No petition stays open once it has been won, or has failed.
+pub spec fn Docket.is_up_to_date(self, sheet: Sheet) -> Bool {
+  if @open is some(attempt) {
+    not attempt.is_won(sheet) and not attempt.is_failed(sheet)
+  } else {
+    true
+  }
+}
+
+// Since the `earlier` tally, the attempt has been granted exactly if it's won, and has failed
+// exactly if it had to. Otherwise it's the one that's open.
+pub spec fn Docket.has_judged(self, attempt: Attempt?, sheet: Sheet, earlier: Tally) -> Bool {
+  is_won = attempt is some(judged) and judged.is_won(sheet)
+  is_failed = attempt is some(judged) and judged.is_failed(sheet)
+  @tally.granted == earlier.granted + Int(is_won)
+    and @tally.failed == earlier.failed + Int(is_failed)
+    and if is_won or is_failed { @open is none } else { @open == attempt }
+}
+
 pub fn Docket.new(tally: Tally) -> Docket { Docket { tally } }
 
 pub fn Docket.on_offer(self, sheet: Sheet) -> List<Petition> {
+  // No petition is won or failed before the player has had a chance to act.
+  claim every petition in result {
+    attempt = Attempt { petition, impurities_at_start: sheet.impurities }
+    not attempt.is_won(sheet) and not attempt.is_failed(sheet)
+  }
+
   if @open is not none { return [] }
-  petitions.brought_by(petitions.who_can_ask(sheet, @named))
+  askers = petitions.who_can_ask(sheet, @named)
+
+  // Ambition's citizen always has a rival to overtake.
+  prove if askers.size >= 2 {
+    sheet.areas.has(askers[0]) and sheet.outranks(askers[0], askers[askers.size / 2])
+  }
+
+  petitions.brought_by(askers)
 }
 
 // Does nothing unless that kind is on offer.
@@ -36,6 +68,8 @@ pub fn Docket.count_step(edit self, furnace: Furnace, jet: Jet) {
 
 // Ends the open petition, if it has been decided.
 pub fn Docket.judge(edit self, sheet: Sheet, edit town: Town) {
+  claim @has_judged(old @open, sheet, old @tally)
+
   if @open?.outcome(sheet) is some(outcome) { @end(outcome, edit town) }
 }
 

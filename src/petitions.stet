@@ -22,6 +22,14 @@ pub data Petition { kind: Kind, citizens: List<GrainId> }
 
 // In the census's order. Those in `named` have been in an accepted petition.
 pub fn who_can_ask(sheet: Sheet, named: Set<GrainId>) -> List<GrainId> {
+  claim every id: GrainId {
+    result.has(id) == (sheet.area(id) > 20 and not named.has(id))
+  }
+
+  claim every later in 0..result.size {
+    every earlier in 0..later { sheet.outranks(result[earlier], result[later]) }
+  }
+
   sheet.ranking().filter(id => sheet.area(id) > too_small_to_ask and not named.has(id))
 }
 

@@ -69,8 +69,19 @@ pub fn Sheet.grain_at(self, spot: Spot) -> GrainId? {
 // A grain that has been lost has no area.
 pub fn Sheet.area(self, id: GrainId) -> Int { @areas.get(id) else 0 }
 
-// The living, in the census's order: the largest first, and the elder on a tie.
-pub fn Sheet.ranking(self) -> List<GrainId> { @areas.keys().sorted_by(id => (-@area(id), id)) }
+// It's larger, or as large and the elder.
+pub spec fn Sheet.outranks(self, id: GrainId, other: GrainId) -> Bool {
+  @area(id) > @area(other) or (@area(id) == @area(other) and id < other)
+}
+
+// The living, in the census's order.
+pub fn Sheet.ranking(self) -> List<GrainId> {
+  claim every later in 0..result.size {
+    every earlier in 0..later { @outranks(result[earlier], result[later]) }
+  }
+
+  @areas.keys().sorted_by(id => (-@area(id), id))
+}
 
 // Gives a cell to the grain on one side of it. Does nothing unless both cells are metal.
 pub fn Sheet.join(edit self, spot: Spot, side: Side) {

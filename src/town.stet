@@ -38,6 +38,9 @@ pub type Town {
       if elder < younger { day <= later }
     }
   }
+  claim every method except [record, record_petition, record_outcome] {
+    @has_same_petitions(old self)
+  }
 
 // The town's citizens are exactly the grains on the sheet.
 pub spec fn Town.lives_on(self, sheet: Sheet) -> Bool {
@@ -67,8 +70,27 @@ pub spec fn Town.has_recorded(self, earlier: Town, before: Sheet, after: Sheet) 
   }
 }
 
+pub spec fn Town.petitions_accepted(self) -> Int {
+  @chronicle.count(entry => entry.event is :petition_accepted(_))
+}
+
+pub spec fn Town.petitions_ended(self) -> Int {
+  @chronicle.count(entry => entry.event is :petition_ended(_, _))
+}
+
+pub spec fn Town.petitions_granted(self) -> Int {
+  @chronicle.count(entry => entry.event is :petition_ended(_, :granted))
+}
+
+spec fn Town.has_same_petitions(self, earlier: Town) -> Bool {
+  @petitions_accepted() == earlier.petitions_accepted()
+    and @petitions_ended() == earlier.petitions_ended()
+    and @petitions_granted() == earlier.petitions_granted()
+}
+
 pub fn Town.new(sheet: Sheet, first_name: Size) -> Town {
   claim result.lives_on(sheet)
+  claim result.petitions_accepted() == 0 and result.petitions_ended() == 0
 
   founders = sheet.areas.keys().sorted()
   var town = Town {
@@ -120,7 +142,7 @@ pub fn Town.observe(edit self, before: Sheet, after: Sheet) {
         and @losses_of(id) == (old self).losses_of(id)
     }
 
-    invariant birthdays_follow(old self, self)
+    invariant birthdays_follow(old self, self) and @has_same_petitions(old self)
     invariant every id: GrainId {
       @birthdays.has(id) == (before.areas.has(id) or newborn[..done].has(id))
     }
@@ -137,7 +159,7 @@ pub fn Town.observe(edit self, before: Sheet, after: Sheet) {
         and @losses_of(id) == (old self).losses_of(id) + departed[..done].count_of(id)
     }
 
-    invariant birthdays_follow(old self, self)
+    invariant birthdays_follow(old self, self) and @has_same_petitions(old self)
     invariant every id: GrainId {
       @birthdays.has(id)
         == ((before.areas.has(id) or after.areas.has(id)) and not departed[..done].has(id))
@@ -167,6 +189,12 @@ fn Town.record(edit self, event: Event) {
       and @losses_of(id)
         == (old self).losses_of(id) + Int(event is :lost(grain, _, _) and grain == id)
   }
+
+  claim @petitions_accepted()
+    == (old self).petitions_accepted() + Int(event is :petition_accepted(_))
+  claim @petitions_ended() == (old self).petitions_ended() + Int(event is :petition_ended(_, _))
+  claim @petitions_granted()
+    == (old self).petitions_granted() + Int(event is :petition_ended(_, :granted))
 
   @chronicle.push(Entry { day: @today, event })
 }

@@ -61,6 +61,32 @@ pub type Workshop {
   claim every method { town.birthdays_follow(old @town, @town) }
   claim every method { @town.has_recorded(old @town, old @sheet, @sheet) }
   claim every method { (old @town).chronicle.is_prefix_of(@town.chronicle) }
+  // **Petitions are fair.** Only time and impurities decide one, and they do so at once.
+  claim @docket.is_up_to_date(@sheet)
+  claim every method except [step, sprinkle, accept_petition, give_up_petition] {
+    identical(@docket, old @docket)
+  }
+  // Each that's accepted ends once in the chronicle, and is tallied as it ends there.
+  claim @town.petitions_accepted() == @town.petitions_ended() + Int(@docket.open is not none)
+  claim every method except [accept_petition] {
+    @town.petitions_accepted() == (old @town).petitions_accepted()
+  }
+  claim every method { @has_tallied_endings(old self) }
+
+spec fn Workshop.has_tallied_endings(self, earlier: Workshop) -> Bool {
+  granted = @docket.tally.granted - earlier.docket.tally.granted
+  failed = @docket.tally.failed - earlier.docket.tally.failed
+  granted == @town.petitions_granted() - earlier.town.petitions_granted()
+    and granted + failed == @town.petitions_ended() - earlier.town.petitions_ended()
+}
+
+// **Petitions never change the metal,** nor the tools and the chance that decide its future.
+spec fn Workshop.has_same_metal(self, other: Workshop) -> Bool {
+  identical(@sheet, other.sheet)
+    and identical(@temperatures, other.temperatures)
+    and identical(@rng, other.rng)
+    and (@hand, @reach, @jet, @furnace) == (other.hand, other.reach, other.jet, other.furnace)
+}
 
 // The tools cover a circle around the hand. Its sizes are stated apart from Reach, to check it.
 spec fn Workshop.reaches(self, spot: Spot) -> Bool {
@@ -76,6 +102,7 @@ spec fn Workshop.reaches(self, spot: Spot) -> Bool {
 // The tally is of the petitions on earlier sheets.
 pub fn Workshop.new(seed: i128, tally: Tally = Tally {}) -> Workshop {
   claim not result.sheet.hammered.has(true)
+  claim result.docket.open is none and result.docket.tally == tally
 
   var rng = random.new(seed)
   sheet = Sheet.cast(founder_count, edit rng)
@@ -128,6 +155,8 @@ pub fn Workshop.sprinkle(edit self) {
       or (@sheet.cells[spot] is :impurity and (old self).reaches(spot))
   }
 
+  claim @docket.has_judged(old @docket.open, @sheet, old @docket.tally)
+
   before = copy @sheet
   spots = @within_reach()
   for spot in @rng.sample(spots, (spots.size * pinch_percent).ceil_div(100)) {
@@ -145,8 +174,27 @@ pub fn Workshop.sprinkle(edit self) {
 
 pub fn Workshop.record_delivery(edit self, piece: Str) { @town.record_delivery(piece) }
 
-pub fn Workshop.accept_petition(edit self, kind: Kind) { @docket.accept(kind, @sheet, edit @town) }
-pub fn Workshop.give_up_petition(edit self) { @docket.give_up(edit @town) }
+pub fn Workshop.accept_petition(edit self, kind: Kind) {
+  claim @has_same_metal(old self) and @docket.tally == old @docket.tally
+  claim if (old @docket).open is not none { @docket.open == old @docket.open }
+
+  // Its days and its impurities count from now.
+  claim if (old @docket).open is none and @docket.open is some(attempt) {
+    attempt.petition.kind == kind
+      and attempt.steps_run == 0
+      and attempt.steps_endured == 0
+      and attempt.impurities_at_start == @sheet.impurities
+  }
+
+  @docket.accept(kind, @sheet, edit @town)
+}
+
+pub fn Workshop.give_up_petition(edit self) {
+  claim @has_same_metal(old self)
+  claim @docket.open is none and @docket.tally.granted == old @docket.tally.granted
+
+  @docket.give_up(edit @town)
+}
 
 pub fn Workshop.step(edit self) {
   // **No grain jumps.**
@@ -170,6 +218,12 @@ pub fn Workshop.step(edit self) {
   claim every spot in 0..grid.cell_count {
     if @sheet.cells[spot] is :metal(id) { (old @sheet).areas.has(id) or id >= old @sheet.next_id }
   }
+
+  claim @docket.has_judged(
+    (old @docket).open?.after_step(@furnace, @jet),
+    @sheet,
+    old @docket.tally,
+  )
 
   match @jet {
     :off => {}
