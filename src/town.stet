@@ -260,7 +260,7 @@ pub fn Town.tell(self, event: Event) -> Text {
     :left_alone(grain) => "{@name(grain)} has no neighbors left, and is the whole city."
     :delivered(piece) => "{piece} is delivered, and the city rings its bells."
     :petition_accepted(petition) =>
-      "{petition.kind.title} is accepted, a petition from {@petitioners(petition)}."
+      "{petition.kind.title} is accepted for {@petitioners(petition)}."
     :petition_ended(petition, outcome) => @tell_outcome(petition, outcome)
   }
 }

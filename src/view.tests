@@ -344,7 +344,7 @@ test "a number accepts its petition and returns to the sheet, paused or running 
   (key, kind) = each(("1", Kind.shelter), ("2", :wall), ("3", :ambition))
   pause = each("", "p")
   var player = Player {}
-  expect player.press(pause + "e" + key).contains("{kind.title} is accepted, a petition from ")
+  expect player.press(pause + "e" + key).contains("{kind.title} is accepted for ")
   expect player.open_kind() == kind and player.game.page is :sheet
   expect player.game.is_running() == pause.is_empty()
 }
@@ -370,7 +370,7 @@ test "only one petition can be open, x gives it up once, and its citizens never 
 
   town = player.game.shop.town
   expect town.chronicle[2..].map(entry => town.tell(entry.event)) == [
-    "Shelter is accepted, a petition from Peg Anvil, Teo Bellows and Ada Copper.",
+    "Shelter is accepted for Peg Anvil, Teo Bellows and Ada Copper.",
     "Shelter fails, as it is given up. It was for Peg Anvil, Teo Bellows and Ada Copper.",
   ]
 }
@@ -447,7 +447,7 @@ test "the help covers petitions, with no need to scroll" {
 
 test "a petition's card starts at 0 of 30 days, with 60 left and 24 impurities to spare" {
   screen = screen_after("pe1")
-  expect screen.count("*") == 3
+  expect screen.count("*") == 3 and not screen.contains("…")
   for part in [
     "Shelter: 0 of 30 days",
     "Peg Anvil 22 cells",

@@ -29,6 +29,8 @@ fn main() {
   terminal = Exec.stream(child, :input) else panic("it has no terminal")
   var screen = tui.Pane.new(80, 24, 0)
   wait_for(terminal, edit screen, "48 founders")
+  terminal.add("e1".bytes)
+  wait_for(terminal, edit screen, "Shelter: 0 of 30 days")
   terminal.add("ht".bytes)
   wait_for(terminal, edit screen, "is born in the hammered metal")
   terminal.add("q".bytes)
