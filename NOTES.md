@@ -39,7 +39,7 @@ None.
 - An impurity replaces a cell of metal, so impurities can bury a grain. They stay for good, and count
   against a commission's percentage.
 - The advice that a commission is spoiled comes before any other.
-- README.md's numbers for the commissions, edges, fine grains and reach are the rules.
+- README.md's numbers for the commissions, edges, fine grains, petitions and reach are the rules.
 - Delivering leaves the sheet and its city as they are. After the last commission, play goes on.
 - A new sheet has a new chronicle, and keeps the player's place in the commissions and the tally of
   petitions. All of its citizens are new, so none has been named in a petition.
@@ -56,8 +56,8 @@ None.
 - The news below the sheet cuts off an entry that's too long. The chronicle's page wraps it.
 - `e` closes the petitions' page to the sheet, whichever page it was opened from. The page stays open
   after `x`, and after a number that accepts nothing. Both questions ignore these keys.
-- A petition is judged after each sixtieth of a day, and after each whole pinch of impurities. At the
-  same moment, a loss comes first, then too many impurities, then a grant, and then the deadline.
+- A petition is judged after each sixtieth of a day, and after each whole pinch of impurities. If one
+  pinch both buries a citizen and adds too many, the reason is the loss.
 - A petition goes by the furnace's setting and the water's switch, and not by any temperature. Switching
   them costs nothing unless time passes.
 - The chronicle has one entry when a petition is accepted, and one when it ends, after that moment's

@@ -3,7 +3,8 @@
 A game for the terminal. Metal is made of tiny crystals called grains, and here each is a citizen
 with a name and a color. Warm borders shift to shorten themselves, so large citizens absorb small
 ones. Heat, cool and hammer the sheet to fill six commissions, for fine edges and enormous crystals,
-while the town chronicle records births, lost neighbors and the oldest survivor.
+while the town chronicle records births, lost neighbors and the oldest survivor. Citizens also bring
+petitions, alongside the commissions and after them.
 
     stet build
     tmp/main            # a new city
@@ -21,6 +22,7 @@ It's meant for a terminal of at least 80 by 24 with 256 colors. With fewer color
 | `f` | Turn the furnace under the whole sheet: warm, hot or off |
 | Enter | Deliver the commission, once the whole sheet is cold |
 | Tab | Read the chronicle and the census |
+| `e` | Open or close the petitions. There, `1`, `2` or `3` accepts one, and `x` gives it up |
 | `p`, `n`, `?`, `q` | Pause, start a new sheet, get help, quit. `n` and `q` ask first, since nothing is saved |
 
 An edge is the four rows or columns along one side, and a cell there is fine if its grain has at most
@@ -44,6 +46,25 @@ The card calls a commission spoiled once impurities have left too few cells of m
 stretch of metal, joined by shared sides, that's large enough for its crystal. It doesn't notice any
 other hopeless sheet, such as an edge that's walled into scraps.
 
+## Petitions
+Take the citizens with more than 20 cells who have never been named in an accepted petition, in the
+census's order. If there are at least five, they bring three petitions. Only one can be open at a time.
+
+| Petition | Who asks | Their wish | Try a hot furnace, and |
+|-|-|-|-|
+| Shelter | The last three | To live through 30 days on end with the furnace hot | Wide water, carried from one to the next every two days |
+| Wall | The last one | The same, with the water off too | Six medium pinches of impurities on the citizen |
+| Ambition | The middle one, or the later of the middle two | A larger whole area than every other citizen | A medium blow each day, just outside its border |
+
+A petition is granted as soon as its wish is met, even while the game is paused or the sheet is hot. It
+fails as soon as one of its citizens is lost, the sheet has gained more than 24 impurities since you
+accepted it, or 60 days have run. At the same moment, a loss or too many impurities beats a grant, and a
+grant beats the deadline. Giving up fails it, and so does melting the city down. The 30 days start again
+whenever any time passes with the furnace not hot or, for Wall, with the water on.
+
+The open petition has a card beside the sheet, and each of its citizens bears a `*`. The petitions' page
+tallies those granted and those failed, across sheets.
+
 ## What's proved
 - **The books.** The grains' areas and the impurities always add up to the whole sheet, and each area
   is a true count of that grain's cells.
@@ -62,6 +83,13 @@ other hopeless sheet, such as an edge that's walled into scraps.
 - **Spoiled work.** A commission is judged spoiled whenever impurities leave no room for its crystal,
   however the grains are arranged. It's never judged spoiled while some arrangement of grains around
   those impurities would meet all of its wishes.
+- **Petitions.** After each step of time and each pinch of impurities, the open petition is granted
+  exactly if its wish is met within its limits, and fails exactly if it has broken one. Nothing else grants
+  one, none stays open once it's decided, and none is decided already when it's offered. Each that's
+  accepted is either the open one or has ended once, by the chronicle's count, and the tally gains exactly
+  those endings. Giving up or melting the city down fails the open one, and keeps the rest of the tally.
+  Accepting and giving up change neither the metal, its heat, the tools nor the random numbers to come.
+  That the sheet then evolves as it would have is only tested, and so is whom each petition names.
 - **The town.** Its citizens are exactly the grains on the sheet, and a lost grain never comes back.
   After the founding, the chronicle gains one birth for each grain that appears, one loss for each that
   vanishes, and no other births or losses. No entry is ever changed. Nobody alive was born before the
@@ -80,11 +108,17 @@ The proofs stop short of the screen, and they cover only calls that finish witho
   can be delivered from one sheet, which a simple player does on three seeds.
 - The card calls a commission spoiled exactly when impurities have left too few cells of metal for it,
   or too small a stretch. It asks for one piece when a citizen has the cells for a crystal, but is cut.
+- Petitions name the citizens, and end at the moments and for the reasons, that a slow model of their
+  rules gives. Every cell stays as in the same game without them. On twenty seeds, the hot furnace alone
+  wins each kind on a minority, and a simple player who follows the table wins each on a majority.
+- A petition's page and card agree with the sheet, and both cards show in full at 80 by 24. Each
+  petitioner bears a star, and the commission's card names whose the largest crystal is.
 - The chronicle's days, ages, parents, fates and deliveries, and whom it announces as the oldest.
 - The commission's card, the dots, the sidebar, the census and the news agree with the cells and the
   chronicle, on a screen of 80 columns. Names, colors, the hand and its ring are on the right cells.
   Hammer marks show among the dots, and so do impurities and the ring on a terminal without color. The
-  chronicle's page has every word of each entry.
+  chronicle's page has every word of each entry. Dots leave no gaps on a larger screen, and borders are
+  much darker than the grains beside them.
 - The flow of heat, the reach of the torch and the water, the names and the keys.
 
 Indexes, arithmetic and the range of temperatures are checked at run time where they aren't proved.
