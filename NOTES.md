@@ -1,7 +1,10 @@
 # Notes
 
 ## Open questions
-None.
+- Should `u` give a cell back to a citizen who has been lost, or who is no longer beside it? The ticket
+  says that each cell goes back, but that would break rule 5 or rule 2, which it doesn't name. So such a
+  cell stays an impurity, and the rest of the pinch goes back. That holds even if the pinch itself buried
+  the citizen, or landed on a stray cell that touched none of its grain, and no time has passed.
 
 ## Rules that must always hold
 1. **Nothing goes missing.** The grains' areas and the impurities add up to the whole sheet.
@@ -9,13 +12,15 @@ None.
    that happens only in hammered metal. Only the player's hammer marks metal, and only within its reach.
 3. **Heat and border length decide.** Cold metal never changes. A hotter border moves more readily,
    and prefers the move that shortens it.
-4. **Impurities pin.** They never move or vanish, and they hold borders back.
+4. **Impurities pin.** They never move, and they hold borders back. One goes only when the player takes
+   back the latest pinch, which changes no cell but that pinch's. Every other stays where it is, for good.
 5. **The chronicle is true.** Each birth and each loss is recorded once, nobody who is lost comes
    back, and nobody alive is older than the oldest survivor.
 6. **Commissions are fair.** Work is accepted exactly when it's cold and is what was asked for, and one
    crystal means one piece.
 7. **The screen doesn't mislead.** What it shows of a commission, a petition or a citizen is true of
-   the sheet. The card never calls a commission spoiled that could still be finished.
+   the sheet. The card never calls a commission spoiled that could still be finished, if need be by
+   taking back a pinch.
 8. **The city lasts.** No key but Ctrl-C loses it until the player has answered `y`.
 9. **Petitions are fair.** One is granted exactly when its wish is met within its limits, and each that's
    accepted ends once and is tallied once.
@@ -36,9 +41,10 @@ None.
   Smaller scraps of hammered metal heal without a birth.
 - Hammering only lets grains be born, and doesn't push borders.
 - Hammer marks stay on a cell, whichever grain it joins, until warmth heals them.
-- An impurity replaces a cell of metal, so impurities can bury a grain. They stay for good, and count
-  against a commission's percentage.
-- The advice that a commission is spoiled comes before any other.
+- An impurity replaces a cell of metal, so impurities can bury a grain. They count against a
+  commission's percentage.
+- The advice that a commission is spoiled comes before any other. While it's only the latest pinch that
+  spoils it, and that isn't final, the card says that the pinch has to be taken back.
 - README.md's numbers for the commissions, edges, fine grains, petitions and reach are the rules.
 - Delivering leaves the sheet and its city as they are. After the last commission, play goes on.
 - A new sheet has a new chronicle, and keeps the player's place in the commissions and the tally of
@@ -56,8 +62,8 @@ None.
 - The news below the sheet cuts off an entry that's too long. The chronicle's page wraps it.
 - `e` closes the petitions' page to the sheet, whichever page it was opened from. The page stays open
   after `x`, and after a number that accepts nothing. Both questions ignore these keys.
-- A petition is judged after each sixtieth of a day, and after each whole pinch of impurities. If one
-  pinch both buries a citizen and adds too many, the reason is the loss.
+- A petition is judged after each sixtieth of a day, and after each whole pinch is thrown or taken back.
+  If one pinch both buries a citizen and adds too many, the reason is the loss.
 - A petition goes by the furnace's setting and the water's switch, and not by any temperature. Switching
   them costs nothing unless time passes.
 - The chronicle has one entry when a petition is accepted, and one when it ends, after that moment's
@@ -67,3 +73,13 @@ None.
   elder. To make room for it, the oldest survivor gives way below 29 rows, and older news below 26.
 - A petitioner's `*` is near its middle, and only the hand hides it. Two share a star only when they have
   too few characters between them. Below 80 by 24, it may stand for a cell that the picture leaves out.
+- In color, a `*` has a background of its own, which hides heat, hammer marks and the ring there.
+- A petition's card says why the 30 days wouldn't count, paused or running. Beside the chisel's "too hot"
+  card, Shelter's reason takes one more row from the oldest survivor or the news, which at 24 rows is all.
+- A citizen is beside a cell if it shares a side with it, or with another cell that `u` gives back.
+- If only part of a pinch can go back, the offer says how much, and `u` makes the rest final. If none of it
+  can, there's no offer and `u` does nothing, though a citizen may yet return to its side within the 5 days.
+- The offer of `u` is just below the picture. If there's no free row there, it takes the oldest news's.
+- Taking back a pinch can grant Ambition. It never reopens a petition that has ended, or undoes a delivery.
+- Delivering, giving up a petition, and a number that accepts nothing don't make a pinch final.
+- After `u`, the next pinch lands afresh, and not on the same cells.
