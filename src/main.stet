@@ -7,6 +7,7 @@ import screen_io { ScreenIo }
 import terminal
 import extra/term_ui as ui
 import ./app { App }
+import ./pinch
 import ./sheet
 import ./view
 import ./workshop
@@ -19,7 +20,10 @@ claim never uses workshop.Workshop.hammer except [view.handle_tool_keys]
 claim never uses sheet.Sheet.add_impurity except [workshop.Workshop.sprinkle]
 claim never uses workshop.Workshop.sprinkle except [view.handle_tool_keys]
 
-// Only a step of time gives a cell to a grain, or heals a mark.
+// An impurity goes only when its pinch is taken back.
+claim never uses sheet.Sheet.remove_impurity except [pinch.Pinch.given_back]
+
+// Otherwise only a step of time gives a cell to a grain, or heals a mark.
 claim never uses sheet.Sheet.join except [workshop.Workshop.step]
 claim never uses sheet.Sheet.give_birth except [workshop.Workshop.step]
 claim never uses sheet.Sheet.heal except [workshop.Workshop.step]

@@ -6,6 +6,7 @@ import ./grid { Side, Spot }
 import ./growth
 import ./heat { Degrees, Heat, PerMille }
 import ./petitions { Kind }
+import ./pinch { Pinch, buried_from }
 import ./sheet { Sheet, nobody_returned }
 import ./town { Town }
 
@@ -38,6 +39,8 @@ pub type Workshop {
   pub readonly temperatures: Heat,
   pub readonly town: Town,
   pub readonly docket: Docket,
+  // The latest that added an impurity, until it's final or has been taken back.
+  pub readonly pinch: Pinch? = none,
   // The center of every tool.
   pub readonly hand: Spot = grid.middle,
   pub readonly reach: Reach = :medium,
@@ -52,9 +55,21 @@ pub type Workshop {
       if @sheet.hammered[spot] { (old @sheet).hammered[spot] }
     }
   }
-  // Only time heals a mark, or gives a cell to a grain.
+  // Only time heals a mark. Only time and pinches, thrown or taken back, change a cell.
   claim every method except [hammer, step] { @sheet.hammered == old @sheet.hammered }
-  claim every method except [sprinkle, step] { @sheet.cells == old @sheet.cells }
+  claim every method except [sprinkle, take_back_pinch, step] { @sheet.cells == old @sheet.cells }
+  // **Impurities pin.** All but the latest pinch's stay for good.
+  claim every method {
+    every spot in 0..grid.cell_count {
+      if (old self).has_lasting_impurity(spot) { @has_lasting_impurity(spot) }
+    }
+  }
+  claim if @pinch is some(latest) {
+    every _, id in latest.owners { id < @sheet.next_id }
+  }
+  claim every method except [sprinkle, take_back_pinch, step, accept_petition] {
+    @pinch == old @pinch
+  }
   // **The chronicle is true.**
   claim @town.lives_on(@sheet)
   claim every method { nobody_returned(old @sheet, @sheet) }
@@ -63,7 +78,7 @@ pub type Workshop {
   claim every method { (old @town).chronicle.is_prefix_of(@town.chronicle) }
   // **Petitions are fair.** Only time and impurities decide one, and they do so at once.
   claim @docket.is_up_to_date(@sheet)
-  claim every method except [step, sprinkle, accept_petition, give_up_petition] {
+  claim every method except [step, sprinkle, take_back_pinch, accept_petition, give_up_petition] {
     identical(@docket, old @docket)
   }
   // Each that's accepted ends once in the chronicle, and is tallied as it ends there.
@@ -78,6 +93,14 @@ spec fn Workshop.has_tallied_endings(self, earlier: Workshop) -> Bool {
   failed = @docket.tally.failed - earlier.docket.tally.failed
   granted == @town.petitions_granted() - earlier.town.petitions_granted()
     and granted + failed == @town.petitions_ended() - earlier.town.petitions_ended()
+}
+
+// It isn't the latest pinch's, or else the citizen who had its cell has been lost.
+pub spec fn Workshop.has_lasting_impurity(self, spot: Spot) -> Bool {
+  @sheet.cells[spot] is :impurity
+    and not (@pinch is some(latest)
+      and latest.owners.get(spot) is some(id)
+      and @sheet.areas.has(id))
 }
 
 // **Petitions never change the metal,** nor the tools and the chance that decide its future.
@@ -103,6 +126,7 @@ spec fn Workshop.reaches(self, spot: Spot) -> Bool {
 pub fn Workshop.new(seed: i128, tally: Tally = Tally {}) -> Workshop {
   claim not result.sheet.hammered.has(true)
   claim result.docket.open is none and result.docket.tally == tally
+  claim result.pinch is none
 
   var rng = random.new(seed)
   sheet = Sheet.cast(founder_count, edit rng)
@@ -157,6 +181,15 @@ pub fn Workshop.sprinkle(edit self) {
 
   claim @docket.has_judged(old @docket.open, @sheet, old @docket.tally)
 
+  // A pinch that adds no impurity doesn't count. Any other is now the one to take back.
+  claim if @sheet.cells == old @sheet.cells {
+    @pinch == old @pinch
+  } else {
+    @pinch is some(latest) and latest.steps_run == 0 and every spot in 0..grid.cell_count {
+      latest.owners.get(spot) == buried_from(old @sheet, @sheet, spot)
+    }
+  }
+
   before = copy @sheet
   spots = @within_reach()
   for spot in @rng.sample(spots, (spots.size * pinch_percent).ceil_div(100)) {
@@ -168,7 +201,40 @@ pub fn Workshop.sprinkle(edit self) {
     @sheet.add_impurity(spot)
   }
 
+  if Pinch.between(before, @sheet) is some(thrown) { @pinch = thrown }
   @town.observe(before, @sheet)
+  @docket.judge(@sheet, edit @town)
+}
+
+// Does nothing unless some cell can go back.
+pub fn Workshop.take_back_pinch(edit self) {
+  claim if old @pinch is some(latest) {
+    latest.was_given_back(old @sheet, @sheet)
+  } else {
+    @sheet.cells == old @sheet.cells
+  }
+
+  // It's taken back only once.
+  claim @pinch == if @sheet.cells == old @sheet.cells { old @pinch } else { none }
+  claim @docket.has_judged(old @docket.open, @sheet, old @docket.tally)
+
+  // The day, the heat and the tools stay as they are. It's news only if it decides a petition.
+  claim identical(self, Workshop {
+    ..old self,
+    sheet: @sheet,
+    pinch: @pinch,
+    town: @town,
+    docket: @docket,
+  })
+
+  claim @town.today == old @town.today
+  claim if @docket.open == old @docket.open { @town.chronicle == old @town.chronicle }
+
+  latest = @pinch else return
+  restored = latest.given_back(@sheet)
+  if restored.cells == @sheet.cells { return }
+  @sheet = restored
+  @pinch = none
   @docket.judge(@sheet, edit @town)
 }
 
@@ -186,7 +252,12 @@ pub fn Workshop.accept_petition(edit self, kind: Kind) {
       and attempt.impurities_at_start == @sheet.impurities
   }
 
+  // Accepting makes the pinch final, so a petition never has more than its 24 to spare.
+  claim @pinch == if @docket.open == old @docket.open { old @pinch } else { none }
+
+  if @docket.open is not none { return }
   @docket.accept(kind, @sheet, edit @town)
+  if @docket.open is not none { @pinch = none }
 }
 
 pub fn Workshop.give_up_petition(edit self) {
@@ -225,6 +296,8 @@ pub fn Workshop.step(edit self) {
     old @docket.tally,
   )
 
+  claim @pinch == (old @pinch)?.after_step()
+
   match @jet {
     :off => {}
     :torch => @temperatures.expose(@within_reach(), heat.flame, torch_power)
@@ -239,6 +312,7 @@ pub fn Workshop.step(edit self) {
   growth.recrystallize(edit @sheet, @temperatures, edit @rng)
   @town.observe(before, @sheet)
 
+  @pinch = @pinch?.after_step()
   @docket.count_step(@furnace, @jet)
   @docket.judge(@sheet, edit @town)
 

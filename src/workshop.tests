@@ -1,7 +1,7 @@
 import ./helpers { pass_days, spots_where }
 
 type Distance = Int where 0 <= it <= 60
-type Action = move(Side, Distance) | jet(Jet) | furnace | reach | hammer | sprinkle
+type Action = move(Side, Distance) | jet(Jet) | furnace | reach | hammer | sprinkle | take_back
 
 fn Workshop.perform(edit self, action: Action) {
   match action {
@@ -11,6 +11,7 @@ fn Workshop.perform(edit self, action: Action) {
     :reach => @change_reach()
     :hammer => @hammer()
     :sprinkle => @sprinkle()
+    :take_back => @take_back_pinch()
   }
 }
 
