@@ -20,8 +20,9 @@ claim never uses workshop.Workshop.hammer except [view.handle_tool_keys]
 claim never uses sheet.Sheet.add_impurity except [workshop.Workshop.sprinkle]
 claim never uses workshop.Workshop.sprinkle except [view.handle_tool_keys]
 
-// An impurity goes only when its pinch is taken back.
+// An impurity goes only when the player takes its pinch back.
 claim never uses sheet.Sheet.remove_impurity except [pinch.Pinch.given_back]
+claim never uses workshop.Workshop.take_back_pinch except [view.handle_tool_keys]
 
 // Otherwise only a step of time gives a cell to a grain, or heals a mark.
 claim never uses sheet.Sheet.join except [workshop.Workshop.step]

@@ -37,7 +37,8 @@ const key_guide: List<(Text, Text)> = [
   ("t", "Light the torch, or put it out. Hotter borders move faster."),
   ("c", "Start or stop the water. Below {growth.waking_point}°C, nothing changes."),
   ("h", "Hammer. Fresh grains are born in hammered metal once it's warm."),
-  ("i", "Sprinkle impurities. They pin borders, and stay for good."),
+  ("i", "Sprinkle impurities. They pin borders, and only u removes any."),
+  ("u", "Take back the latest pinch of them, once, within {pinch.days_to_take_back} days."),
   ("r", "Change your tools' reach: medium, wide or narrow."),
   ("f", "Turn the furnace under the whole sheet: warm, hot or off."),
   ("enter", "Deliver a commission. The whole sheet has to be cold."),
@@ -62,14 +63,16 @@ fn help_page() {
       }
     })
 
-    ui.text(
-      "An edge is {commissions.edge_depth} cells deep, and it's fine where its grains have at most "
-        + "{commissions.fine_area} cells. Dots mark what's still coarse. Great heat ruins fresh "
-        + "grains, so for the finest edge, hammer it cold, warm it briefly and cool it again."
-    )
-    ui.text(
-      "A crystal has to be in one piece: cells of one grain, joined by shared sides. Corners and "
-        + "impurities don't join them. The largest piece counts."
-    )
+    ui.column(() => {
+      ui.text(
+        "An edge is {commissions.edge_depth} cells deep, and it's fine where its grains have at most "
+          + "{commissions.fine_area} cells. Dots mark what's still coarse. Great heat ruins fresh "
+          + "grains, so for the finest edge, hammer it cold, warm it briefly and cool it again."
+      )
+      ui.text(
+        "A crystal has to be in one piece: cells of one grain, joined by shared sides. Corners and "
+          + "impurities don't join them. The largest piece counts."
+      )
+    })
   })))
 }

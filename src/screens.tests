@@ -6,6 +6,7 @@ import ./app { App }
 import ./helpers { spots_where }
 import ./sheet { Cell, Sheet }
 import ./view
+import ./workshop { Workshop }
 
 fn frame_of(take game: App, rows: Size = 24) -> Frame {
   var session = ui.Session.new((80, rows))
@@ -281,12 +282,24 @@ pub fn check_petition(game: App) {
   expect sidebar[15] == "{(3600 - attempt.steps_run).ceil_div(60).with_noun("day", "days")} left"
   expect sidebar[16] == "{(24 - gained).with_noun("impurity", "impurities")} to spare"
   check_under_hand(game, sidebar[17..20])
+  expect frame.text().lines()[19].first_bytes(52).trim() == offer_of(game.shop).join("")
 
   town = game.shop.town
   latest = town.chronicle[town.chronicle.size - 1]
   expect frame.text()
     .lines()[21]
     .starts_with("Day {latest.day}  {town.tell(latest.event)}".first_bytes(78))
+}
+
+// The line that offers to take back a pinch, if u would remove any impurity.
+fn offer_of(take shop: Workshop) -> List<Text> {
+  thrown = shop.pinch?.owners.size else return []
+  before = shop.sheet.cells.count(cell => cell is :impurity)
+  shop.take_back_pinch()
+  removed = before - shop.sheet.cells.count(cell => cell is :impurity)
+  if removed == 0 { return [] }
+  if removed == thrown { return ["u take back the pinch"] }
+  ["u take back {removed} of the pinch's {thrown} impurities"]
 }
 
 fn check_census(game: App) {
@@ -305,5 +318,6 @@ fn check_chronicle(game: App) {
   expect page_lines(game, :chronicle, expected.size) == expected + [""]
 
   news = frame_of(game).text().lines()[19..22].map(line => line.replace("  ", " "))
-  expect news.filter(line => not line.is_empty()) == expected.last_items(3)
+  offer = offer_of(game.shop)
+  expect news.filter(line => not line.is_empty()) == offer + expected.last_items(3 - offer.size)
 }

@@ -10,6 +10,7 @@ import ./growth
 import ./petitions { Attempt, Kind, Petition }
 import ./picture
 import ./pieces
+import ./pinch
 import ./sheet { GrainId }
 import ./town { Entry, Event, Town }
 import ./workshop { Workshop }
@@ -127,6 +128,7 @@ fn handle_tool_keys(edit shop: Workshop) {
   if ui.is_pressed(:char('c')) { shop.toggle_jet(:water) }
   if ui.is_pressed(:char('h')) { shop.hammer() }
   if ui.is_pressed(:char('i')) { shop.sprinkle() }
+  if ui.is_pressed(:char('u')) { shop.take_back_pinch() }
   if ui.is_pressed(:char('f')) { shop.turn_furnace() }
   if ui.is_pressed(:char('r')) { shop.change_reach() }
 }
@@ -193,21 +195,42 @@ fn sheet_page(game: App, has_color: Bool) {
     shows_oldest = not has_petition or spare_rows >= news_rows + oldest_survivor_rows
     news_shown = if has_petition { spare_rows.clamp(1, news_rows) } else { news_rows }
 
+    // The offer is just below the picture. If there's no free row, it takes the oldest news's.
+    offer = take_back_offer(game.shop)
+    has_free_row = height + news_shown < rows
+
     ui.row(height: :fill, gap: 1, () => {
-      ui.canvas(
-        width: :fixed(width),
-        height: :fixed(height),
-        (edit frame) => picture.draw(edit frame, game.shop, game.edges_wanted(), has_color),
-      )
+      ui.column(width: :fixed(width), () => {
+        ui.canvas(
+          height: :fixed(height),
+          (edit frame) => picture.draw(edit frame, game.shop, game.edges_wanted(), has_color),
+        )
+        if has_free_row and offer is some(action) { key_hint("u", action) }
+      })
+
       ui.column(width: :fill, () => sidebar(game, shows_oldest))
     })
 
     ui.column(height: :fixed(news_shown), () => {
-      for entry in game.shop.town.chronicle.last_items(news_shown) {
+      var entries = news_shown
+      if not has_free_row and offer is some(action) {
+        key_hint("u", action)
+        entries -= 1
+      }
+
+      for entry in game.shop.town.chronicle.last_items(entries) {
         chronicle_line(game.shop.town, entry, wraps: false)
       }
     })
   })
+}
+
+fn take_back_offer(shop: Workshop) -> Text? {
+  latest = try shop.pinch
+  count = shop.cells_to_take_back()
+  if count == 0 { return none }
+  if count == latest.owners.size { return "take back the pinch" }
+  "take back {count} of the pinch's {latest.owners.size} impurities"
 }
 
 fn sidebar(game: App, shows_oldest: Bool) {

@@ -143,9 +143,10 @@ test "q closes the question about melting, with nothing melted" {
 test "after any keys, the city is lost only by y, in answer to a question" (choices: [u8; 5]) {
   set_time_limit(120s)
 
-  // The city that has impurities is the one that's at stake.
+  // The city that has impurities is the one that's at stake. Only the second pinch can be taken
+  // back.
   var player = Player {}
-  var screen = player.press("i")
+  var screen = player.press("ii")
   for choice in choices {
     is_asking = screen.contains(quit_question) or screen.contains(melt_question)
     var survivors = List<Player>()
@@ -483,4 +484,121 @@ test "the longest name and a large area fit on a petition's card" {
   var player = Player { game: app.with_cold_sheet(helpers.with_areas([50, 40, 30, 21]), 0) }
   player.game.shop = workshop.with_cold_sheet(player.game.shop.sheet, first_name: 97 * 23 + 14)
   expect player.press("e3").contains("■ Otto Sterling 2 1,731\n")
+}
+
+const offer = "u take back the pinch"
+
+fn Player.area_of(self, name: Str) -> Int {
+  shop = @game.shop
+  shop.sheet.areas.keys().filter(id => shop.town.name(id) == name).sum(id => shop.sheet.area(id))
+}
+
+test "u takes back a pinch wherever the hand is, and the page offers it only meanwhile" {
+  var player = Player {}
+  expect player.press("pu") == screen_after("p") and not screen_after("p").contains("take back")
+
+  names = ["Finn Cinder", "Vida Facet", "Rafa Cobalt"]
+  expect player.press("i").contains(offer) and player.game.shop.sheet.impurities == 4
+  expect names.map(name => player.area_of(name)) == [49, 41, 67]
+  screens.check_town(player.game)
+
+  corner = "w".repeat(9) + "a".repeat(13)
+  expect player.press(corner + "u") == screen_after("p" + corner)
+  expect names.map(name => player.area_of(name)) == [51, 42, 68]
+  expect player.game.shop.sheet == App.new(1).shop.sheet
+  expect player.game.shop.town.chronicle.size == 2
+}
+
+test "u takes back only the latest pinch, and only once" {
+  var player = Player {}
+  _ = player.press("pi")
+  first = copy player.game.shop.sheet
+  expect player.press("ri").contains("13 impurities") and player.area_of("Ruth Lattice") == 85
+
+  screen = player.press("u")
+  expect player.game.shop.sheet == first and player.game.shop.reach is :wide
+  expect player.area_of("Ruth Lattice") == 89 and player.area_of("Vida Facet") == 41
+  expect player.press("u") == screen and not screen.contains("take back")
+}
+
+test "impurities that are taken back are a petition's to spare again" {
+  var player = Player {}
+  expect player.press("pe2i").contains("20 impurities to spare")
+  expect player.press("u").contains("24 impurities to spare") and player.open_kind() == :wall
+}
+
+test "accepting a petition makes the pinch final" {
+  screen = screen_after("pie2u")
+  expect screen.contains(", 4 impurities") and screen.contains("24 impurities to spare")
+  expect screen == screen_after("pie2") and not screen.contains("take back")
+}
+
+test "u does nothing on other pages or during a question, and works back on the sheet" {
+  place = each("\t", "\t\t", "?", "e", "n", "q")
+  var player = Player {}
+  expect player.press("pi" + place + "u") == screen_after("pi" + place)
+  expect player.press("\x1b") == screen_after("pi")
+  expect player.press("u") == screen_after("p")
+}
+
+test "a new sheet has no pinch to take back" {
+  var player = Player {}, unspoiled = Player {}
+  expect player.press("pinyu") == unspoiled.press("pny")
+  expect player.game.shop.sheet == unspoiled.game.shop.sheet
+}
+
+test "the offer lasts for 5 days of running time, however long the game is paused" {
+  (ticks, left) = each((49, 0), (50, 4))
+  var player = Player { game: app.with_cold_sheet(sheet.Sheet.single_crystal(), 0) }
+  helpers.pass_tenths(edit player.game.shop, 5)
+  _ = player.press("ip")
+  player.session.advance(1m)
+  _ = player.press("")
+  _ = player.press("p")
+  for _ in 0..ticks {
+    player.session.advance(100ms)
+    _ = player.press("")
+  }
+
+  expect player.press("").contains(offer) == (left == 0)
+  expect player.press("u").contains(", {left} impurities")
+}
+
+test "the offer says how much would go back, if the pinch buried somebody" {
+  // On these cold sheets, the first pinch always lands on the same cells.
+  var trial = workshop.with_cold_sheet(sheet.Sheet.single_crystal())
+  trial.sprinkle()
+  landing = helpers.spots_where(spot => trial.sheet.cells[spot] is :impurity)
+
+  (buried, line) = each((1, "u take back 3 of the pinch's 4 impurities"), (4, ""))
+  var metal = sheet.Sheet.single_crystal()
+  helpers.plant_grain(edit metal, landing[..buried])
+  var player = Player { game: app.with_cold_sheet(metal, 0) }
+  screen = player.press("i")
+  expect screen.contains(line) and screen.contains("take back") == (buried < 4)
+  screens.check_town(player.game)
+
+  expect not player.press("u").contains("take back")
+  expect player.game.shop.sheet.impurities == buried and player.area_of("Bram Anvil") == 0
+  screens.check_town(player.game)
+}
+
+test "the offer shows at any size and moves neither the cards nor the keys" {
+  var player = Player {
+    session: ui.Session.new((each(80, 120, 200), each(24, 25, 26, 28, 29, 40))),
+  }
+
+  before = player.press(each("p", "pe1"))
+  after = player.press("i")
+  expect after.contains(offer) and not after.contains("…")
+  for part in ["Here: ", "Oldest survivor", "q quit"] {
+    expect after.lines().find_where(line => line.contains(part))
+      == before.lines().find_where(line => line.contains(part))
+  }
+}
+
+test "the help covers taking back, with no need to scroll" {
+  help = prose(screen_after("?"))
+  expect help.contains("u Take back the latest pinch of them, once, within 5 days.")
+  expect not help.contains("for good")
 }

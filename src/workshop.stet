@@ -206,6 +206,12 @@ pub fn Workshop.sprinkle(edit self) {
   @docket.judge(@sheet, edit @town)
 }
 
+// How many of the latest pinch's cells could go back now.
+pub fn Workshop.cells_to_take_back(self) -> Int {
+  latest = @pinch else return 0
+  @sheet.impurities - latest.given_back(@sheet).impurities
+}
+
 // Does nothing unless some cell can go back.
 pub fn Workshop.take_back_pinch(edit self) {
   claim if old @pinch is some(latest) {

@@ -31,6 +31,10 @@ fn main() {
   wait_for(terminal, edit screen, "48 founders")
   terminal.add("e1".bytes)
   wait_for(terminal, edit screen, "Shelter: 0 of 30 days")
+  terminal.add("pi".bytes)
+  wait_for(terminal, edit screen, "u take back")
+  terminal.add("up".bytes)
+  wait_for(terminal, edit screen, " 0 impurities")
   terminal.add("ht".bytes)
   wait_for(terminal, edit screen, "is born in the hammered metal")
   terminal.add("q".bytes)
