@@ -64,9 +64,20 @@ pub fn App.commission(self) -> Commission? { order_book.get(@delivered) }
 
 pub fn App.verdict(self) -> Verdict? {
   claim (result == :accepted) == @is_ready_to_deliver()
-  claim if result == :spoiled { not order_book[@delivered].could_be_finished(@shop.sheet) }
+  claim if result is some(:spoiled | :blocked_by_pinch) {
+    not order_book[@delivered].could_be_finished(@shop.sheet)
+  }
 
-  @commission()?.judge(@shop.sheet, @shop.temperatures)
+  // Nobody is told to melt down a city that taking back a pinch could save.
+  claim if result == :spoiled {
+    not order_book[@delivered].could_be_finished(@shop.sheet_at_best())
+  }
+
+  order = try @commission()
+  verdict = order.judge(@shop.sheet, @shop.temperatures)
+  if verdict is not :spoiled { return verdict }
+  at_best = order.judge(@shop.sheet_at_best(), @shop.temperatures)
+  if at_best is :spoiled { :spoiled } else { :blocked_by_pinch }
 }
 
 pub fn App.edges_wanted(self) -> List<Side> {

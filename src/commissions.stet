@@ -204,7 +204,8 @@ fn Commission.is_spoiled(self, sheet: Sheet) -> Bool {
     or @wishes.any(wish => wish.room(sheet) < wish.cells_needed())
 }
 
-pub type Verdict = spoiled | unfinished | too_hot | accepted
+// A commission knows nothing of pinches, so it's App that tells `blocked_by_pinch` from `spoiled`.
+pub type Verdict = spoiled | blocked_by_pinch | unfinished | too_hot | accepted
 
 pub fn Commission.judge(self, sheet: Sheet, temperatures: Heat) -> Verdict {
   // **Commissions are fair.**

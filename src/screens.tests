@@ -161,8 +161,24 @@ fn has_enough_metal(sheet: Sheet, goals: [(Goal, Int)]) -> Bool {
   goals.all(((goal, target)) => goal is not :crystal or 100 * room / 1872 >= target)
 }
 
+// One grain, around all the impurities but those that the latest pinch took from the living.
+fn lasting_impurities(shop: Workshop) -> Sheet {
+  living = count_areas(shop.sheet)
+  var sheet = Sheet.single_crystal()
+  for spot in spots_where(spot => shop.sheet.cells[spot] is :impurity) {
+    may_go = shop.pinch is some(latest) and latest.owners.get(spot) is some(id) and living.has(id)
+    if not may_go { sheet.add_impurity(spot) }
+  }
+
+  sheet
+}
+
 fn advice_for(game: App, goals: [(Goal, Int)]) -> Text {
-  if not has_enough_metal(game.shop.sheet, goals) { return "Too many impurities" }
+  if not has_enough_metal(game.shop.sheet, goals) {
+    is_hopeless = not has_enough_metal(lasting_impurities(game.shop), goals)
+    return if is_hopeless { "Too many impurities" } else { "This can't be finished unless" }
+  }
+
   for (goal, target) in goals {
     if goal.percent(game.shop.sheet) >= target { continue }
     if goal is not :crystal { return "Hammer along the edge" }

@@ -110,6 +110,22 @@ pub fn Sheet.remove_impurity(edit self, spot: Spot, id: GrainId) {
   @assign(spot, :metal(id))
 }
 
+// The sheet as it would be if each of these impurities went back to its owner, beside it or not,
+// unless that grain is lost. This is only for weighing what might yet be done.
+pub fn Sheet.supposing_returned(self, owners: Map<Spot, GrainId>) -> Sheet {
+  claim every spot in 0..cell_count {
+    (result.cells[spot] is :impurity)
+      == (@cells[spot] is :impurity and not (owners.get(spot) is some(id) and @areas.has(id)))
+  }
+
+  var supposed = copy self
+  for spot, id in owners {
+    if @cells[spot] is :impurity and @areas.has(id) { supposed.assign(spot, :metal(id)) }
+  }
+
+  supposed
+}
+
 pub fn Sheet.hammer(edit self, spot: Spot) { @hammered[spot] = true }
 
 pub fn Sheet.heal(edit self, spot: Spot) { @hammered[spot] = false }

@@ -255,12 +255,13 @@ table edge_name(side: Side) -> Str {
 }
 
 table advice(verdict: Verdict, wish: Wish, is_in_pieces: Bool) -> Str {
-  :accepted   | _                | _     => "Ready! Press Enter to deliver it."
-  :too_hot    | _                | _     => "Now make it all cold. Turn off the torch and furnace, and cool the hot spots."
-  :spoiled    | _                | _     => "Too many impurities to finish this. Press n for a new sheet."
-  :unfinished | :fine_edge(_, _) | _     => "Hammer along the edge, and keep it gently warm."
-  :unfinished | :giant(_)        | true  => "The crystal has to be in one piece. Torch the gaps to join it up."
-  :unfinished | :giant(_)        | false => "Torch a big grain's border, or hammer its rivals."
+  :accepted         | _                | _     => "Ready! Press Enter to deliver it."
+  :too_hot          | _                | _     => "Now make it all cold. Turn off the torch and furnace, and cool the hot spots."
+  :spoiled          | _                | _     => "Too many impurities to finish this. Press n for a new sheet."
+  :blocked_by_pinch | _                | _     => "This can't be finished unless the latest pinch is taken back."
+  :unfinished       | :fine_edge(_, _) | _     => "Hammer along the edge, and keep it gently warm."
+  :unfinished       | :giant(_)        | true  => "The crystal has to be in one piece. Torch the gaps to join it up."
+  :unfinished       | :giant(_)        | false => "Torch a big grain's border, or hammer its rivals."
 }
 
 fn commission_card(game: App) {

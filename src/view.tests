@@ -564,15 +564,17 @@ test "the offer lasts for 5 days of running time, however long the game is pause
   expect player.press("u").contains(", {left} impurities")
 }
 
-test "the offer says how much would go back, if the pinch buried somebody" {
-  // On these cold sheets, the first pinch always lands on the same cells.
+// On a cold sheet that was laid out by hand, the first pinch always lands on the same cells.
+fn first_landing() -> List<grid.Spot> {
   var trial = workshop.with_cold_sheet(sheet.Sheet.single_crystal())
   trial.sprinkle()
-  landing = helpers.spots_where(spot => trial.sheet.cells[spot] is :impurity)
+  helpers.spots_where(spot => trial.sheet.cells[spot] is :impurity)
+}
 
+test "the offer says how much would go back, if the pinch buried somebody" {
   (buried, line) = each((1, "u take back 3 of the pinch's 4 impurities"), (4, ""))
   var metal = sheet.Sheet.single_crystal()
-  helpers.plant_grain(edit metal, landing[..buried])
+  helpers.plant_grain(edit metal, first_landing()[..buried])
   var player = Player { game: app.with_cold_sheet(metal, 0) }
   screen = player.press("i")
   expect screen.contains(line) and screen.contains("take back") == (buried < 4)
@@ -601,4 +603,36 @@ test "the help covers taking back, with no need to scroll" {
   help = prose(screen_after("?"))
   expect help.contains("u Take back the latest pinch of them, once, within 5 days.")
   expect not help.contains("for good")
+}
+
+// The mirror can spare 56 impurities, and has them all. Grain 1 has the cells that are given.
+fn at_the_mirrors_limit(spots: [grid.Spot]) -> Player {
+  var metal = sheet.Sheet.single_crystal()
+  for spot in 0..56 { metal.add_impurity(spot) }
+  helpers.plant_grain(edit metal, spots)
+  Player { game: app.with_cold_sheet(metal, 5) }
+}
+
+test "a commission isn't called spoiled while taking back the pinch would save it" {
+  var player = at_the_mirrors_limit([])
+  screen = player.press("i")
+  expect screen.contains("This can't be finished") and not screen.contains("Too many impurities")
+  expect player.press("\r") == screen
+  screens.check_commission(player.game)
+  expect player.press("u").contains("Ready!")
+}
+
+test "it's called spoiled once the pinch is final, or if taking it back wouldn't do" {
+  var player = at_the_mirrors_limit([])
+  _ = player.press("i")
+  if each(true, false) { player.wait(5) } else { _ = player.press("i") }
+  expect player.press("").contains("Too many impurities")
+  screens.check_commission(player.game)
+}
+
+test "it's called spoiled at once if the pinch buried a citizen whose cells it needs" {
+  var player = at_the_mirrors_limit(first_landing()[..1])
+  screen = player.press("i")
+  expect screen.contains("Too many impurities") and screen.contains("u take back 3 of")
+  screens.check_commission(player.game)
 }

@@ -206,6 +206,15 @@ pub fn Workshop.sprinkle(edit self) {
   @docket.judge(@sheet, edit @town)
 }
 
+// The sheet with only those impurities that can never be taken back.
+pub fn Workshop.sheet_at_best(self) -> Sheet {
+  claim every spot in 0..grid.cell_count {
+    (result.cells[spot] is :impurity) == @has_lasting_impurity(spot)
+  }
+
+  if @pinch is some(latest) { @sheet.supposing_returned(latest.owners) } else { @sheet }
+}
+
 // How many of the latest pinch's cells could go back now.
 pub fn Workshop.cells_to_take_back(self) -> Int {
   latest = @pinch else return 0
