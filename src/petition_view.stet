@@ -79,6 +79,11 @@ fn handle_petition_keys(edit game: App) {
   if ui.is_pressed(:char('x')) { game.shop.give_up_petition() }
 }
 
+table hindrance_text(hindrance: Hindrance) -> Str {
+  :furnace_not_hot => "The furnace isn't hot"
+  :water_on        => "The water is on"
+}
+
 fn petition_card(shop: Workshop, attempt: Attempt) {
   petition = attempt.petition
   progress = match petition.kind {
@@ -87,6 +92,10 @@ fn petition_card(shop: Workshop, attempt: Attempt) {
   }
 
   ui.label("{petition.kind.title}: {progress}", style: heading)
+  if petitions.hindrance(petition.kind, shop.furnace, shop.jet) is some(reason) {
+    ui.label(hindrance_text(reason), style: Style { color: :cyan, bold: true })
+  }
+
   for id in petition.citizens { area_line(shop, id) }
   if petition.kind is :ambition and petition.largest_rival(shop.sheet) is some(rival) {
     ui.label("Largest rival")

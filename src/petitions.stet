@@ -77,6 +77,16 @@ pub spec fn Attempt.is_failed(self, sheet: Sheet) -> Bool {
   not @is_within_limits(sheet) or (@steps_run >= 60 * steps_per_day and not @has_its_wish(sheet))
 }
 
+// Why the 30 days wouldn't count.
+pub type Hindrance = furnace_not_hot | water_on
+
+pub table hindrance(kind: Kind, furnace: Furnace, jet: Jet) -> Hindrance? {
+  :ambition | _             | _      => none
+  _         | :off or :warm | _      => :furnace_not_hot
+  :wall     | :hot          | :water => :water_on
+  _         | :hot          | _      => none
+}
+
 pub fn Attempt.after_step(self, furnace: Furnace, jet: Jet) -> Attempt {
   claim result.petition == @petition and result.impurities_at_start == @impurities_at_start
   claim result.steps_run == @steps_run + 1
@@ -84,6 +94,11 @@ pub fn Attempt.after_step(self, furnace: Furnace, jet: Jet) -> Attempt {
     result.steps_endured == 0
   } else {
     result.steps_endured == @steps_endured + 1
+  }
+
+  // The card has a reason to give exactly when the 30 days start again.
+  claim if @petition.kind is :shelter | :wall {
+    (result.steps_endured == 0) == (hindrance(@petition.kind, furnace, jet) is not none)
   }
 
   counts = furnace is :hot and (@petition.kind is not :wall or jet is not :water)

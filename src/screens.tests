@@ -126,7 +126,8 @@ pub fn check_commission(game: App) {
     line += 1
   }
 
-  end = if game.shop.docket.open is none { 12 } else { 11 }
+  end = card.find_where(text => text.starts_with("Shelter: "))
+    else if game.shop.docket.open is none { 12 } else { 11 }
   advice = card[line..end].join(" ").trim()
   expect advice.starts_with(expected) and advice.ends_with(".")
   check_dots(frame, sheet, goals.map(((goal, _)) => goal))
@@ -273,7 +274,7 @@ fn check_under_hand(game: App, lines: [Text]) {
   expect lines[1..] == card_of(here, "An impurity")
 }
 
-// The open petition's card, what's under the hand and the latest news are all there.
+// The open petition's card, what's under the hand, the offer and the latest news are all there.
 pub fn check_petition(game: App) {
   attempt = game.shop.docket.open else panic("a petition is open")
   (citizens, frame) = (citizens_of(game), frame_of(game))
@@ -281,10 +282,16 @@ pub fn check_petition(game: App) {
   lines = named.map(citizen => "■ {citizen.name} {citizen.cells()}")
   rival = citizens.filter(citizen => not named.has(citizen)).sorted_by(citizen => -citizen.area)[0]
 
-  sidebar = sidebar_of(frame, rows: 20)
+  reason: List<Text> = match (attempt.petition.kind, game.shop.furnace, game.shop.jet) {
+    (:shelter | :wall, :off | :warm, _) => ["The furnace isn't hot"]
+    (:wall, _, :water) => ["The water is on"]
+    else => []
+  }
+
+  days = "{attempt.steps_endured / 60} of 30 days"
   expected: List<Text> = match attempt.petition.kind {
-    :shelter => ["Shelter: {attempt.steps_endured / 60} of 30 days", lines[0], lines[1], lines[2]]
-    :wall => ["", "", "Wall: {attempt.steps_endured / 60} of 30 days", lines[0]]
+    :shelter => ["Shelter: {days}"] + reason + lines
+    :wall => List.filled(2 - reason.size, "") + ["Wall: {days}"] + reason + lines
     :ambition => [
       "Ambition: be the largest",
       lines[0],
@@ -293,12 +300,19 @@ pub fn check_petition(game: App) {
     ]
   }
 
+  // Only the chisel, when it's too hot, leaves no room for Shelter's reason but the row of the
+  // news.
+  has_news = not (expected.size == 5 and game.delivered == 4 and frame.text().contains("Hottest"))
+  sidebar = sidebar_of(frame, rows: if has_news { 20 } else { 21 }).last_items(expected.size + 5)
+  (card, below) = (sidebar[..expected.size], sidebar[expected.size..])
+
   gained = 1872 - citizens.sum(citizen => citizen.area) - attempt.impurities_at_start
-  expect sidebar[11..15] == expected
-  expect sidebar[15] == "{(3600 - attempt.steps_run).ceil_div(60).with_noun("day", "days")} left"
-  expect sidebar[16] == "{(24 - gained).with_noun("impurity", "impurities")} to spare"
-  check_under_hand(game, sidebar[17..20])
+  expect card == expected
+  expect below[0] == "{(3600 - attempt.steps_run).ceil_div(60).with_noun("day", "days")} left"
+  expect below[1] == "{(24 - gained).with_noun("impurity", "impurities")} to spare"
+  check_under_hand(game, below[2..])
   expect frame.text().lines()[19].first_bytes(52).trim() == offer_of(game.shop).join("")
+  if not has_news { return }
 
   town = game.shop.town
   latest = town.chronicle[town.chronicle.size - 1]

@@ -7,7 +7,7 @@ import ./app { App }
 import ./commissions { Verdict, Wish, order_book }
 import ./grid { Side }
 import ./growth
-import ./petitions { Attempt, Kind, Petition }
+import ./petitions { Attempt, Hindrance, Kind, Petition }
 import ./picture
 import ./pieces
 import ./pinch
@@ -18,7 +18,8 @@ import ./workshop { Workshop }
 const sidebar_width = 27
 const news_rows = 3
 
-// The rows that the longest commission, a petition and what's under the hand need together.
+// The rows that a commission, a petition and what's under the hand need together, unless both cards
+// are at their longest.
 const crowded_sidebar_rows = 20
 const oldest_survivor_rows = 3
 
@@ -191,13 +192,14 @@ fn sheet_page(game: App, has_color: Bool) {
     (width, height) =
       picture.size_within(max(columns - sidebar_width - 1, 0), max(rows - news_rows, 0))
     has_petition = game.shop.docket.open is not none
-    spare_rows = rows - crowded_sidebar_rows
+    extra_rows = Int(has_longest_cards(game))
+    spare_rows = rows - crowded_sidebar_rows - extra_rows
     shows_oldest = not has_petition or spare_rows >= news_rows + oldest_survivor_rows
-    news_shown = if has_petition { spare_rows.clamp(1, news_rows) } else { news_rows }
+    news_shown = if has_petition { spare_rows.clamp(1 - extra_rows, news_rows) } else { news_rows }
 
     // The offer is just below the picture. If there's no free row, it takes the oldest news's.
     offer = take_back_offer(game.shop)
-    has_free_row = height + news_shown < rows
+    has_free_row = news_shown < news_rows or height + news_shown < rows
 
     ui.row(height: :fill, gap: 1, () => {
       ui.column(width: :fixed(width), () => {
@@ -223,6 +225,16 @@ fn sheet_page(game: App, has_color: Bool) {
       }
     })
   })
+}
+
+// Shelter's card gives a reason, and the commission's has an edge, a crystal and the hottest spot.
+fn has_longest_cards(game: App) -> Bool {
+  shop = game.shop
+  shop.docket.open?.petition.kind == :shelter
+    and petitions.hindrance(:shelter, shop.furnace, shop.jet) is not none
+    and game.commission() is some(order)
+    and order.wishes is [:fine_edge(_, _), :giant(_)]
+    and game.verdict() == :too_hot
 }
 
 fn take_back_offer(shop: Workshop) -> Text? {

@@ -636,3 +636,79 @@ test "it's called spoiled at once if the pinch buried a citizen whose cells it n
   expect screen.contains("Too many impurities") and screen.contains("u take back 3 of")
   screens.check_commission(player.game)
 }
+
+test "a petition's card says why the 30 days wouldn't count" {
+  (keys, reason) = each(
+    ("e2", "The furnace isn't hot"),
+    ("e2c", "The furnace isn't hot"),
+    ("e2ff", "The furnace isn't hot"),
+    ("e2fc", "The water is on"),
+    ("e2f", ""),
+    ("e2ft", ""),
+    ("e1", "The furnace isn't hot"),
+    ("e1c", "The furnace isn't hot"),
+    ("e1fc", ""),
+    ("e3", ""),
+    ("e3c", ""),
+    ("e3fc", ""),
+  )
+
+  var player = Player {}
+  screen = player.press(each("", "p") + keys)
+  for known in ["The furnace isn't hot", "The water is on"] {
+    expect screen.contains(known) == (known == reason)
+  }
+
+  screens.check_petition(player.game)
+}
+
+// The right edge is fine, and grain 0 has the rest but for four citizens of 21 cells.
+fn finished_chisel() -> sheet.Sheet {
+  var metal = helpers.with_areas([21, 21])
+  for row in 0..36 {
+    helpers.plant_grain(
+      edit metal,
+      helpers.spots_where(spot => spot / 52 == row and spot % 52 >= 48),
+    )
+  }
+
+  for row in [1, 2] {
+    helpers.plant_grain(
+      edit metal,
+      helpers.spots_where(spot => spot / 52 == row and spot % 52 < 21),
+    )
+  }
+
+  metal
+}
+
+test "both cards, what's under the hand, the offer and every key show in full at 80 by 24" {
+  delivered = each(0..=6)
+  var player = Player { game: app.with_cold_sheet(finished_chisel(), delivered) }
+  _ = player.press("t")
+  for _ in 0..each(0, 10) { player.game.shop.step() }
+  screen = player.press("tp" + each("f", "ff") + "e" + each("1", "2", "3") + "i")
+  screens.check_commission(player.game)
+  screens.check_petition(player.game)
+  expect screen.contains(offer) and screen.contains("arrows move") and screen.contains("q quit")
+  expect screen.lines()[..21].all(line => not line.contains("…"))
+}
+
+test "the longest cards take a row from the oldest survivor or the news, and fit any size" {
+  (columns, rows) = each((80, 24), (80, 25), (80, 29), (80, 30), (200, 24), (80, 3), (1, 1))
+  var player = Player {
+    game: app.with_cold_sheet(finished_chisel(), 4),
+    session: ui.Session.new((columns, rows)),
+  }
+
+  _ = player.press("t")
+  for _ in 0..10 { player.game.shop.step() }
+  screen = player.press("tpfe1i")
+  if rows < 24 { return }
+  for part in ["Hottest spot", "spots.", "The furnace isn't hot", " cells, 0 days", offer] {
+    expect screen.contains(part)
+  }
+
+  expect screen.contains("Shelter is accepted") == (rows >= 25)
+  expect screen.contains("Oldest survivor") == (rows >= 30)
+}
