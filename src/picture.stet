@@ -21,6 +21,9 @@ const blaze = Tint { lightness: 0.95, a: 0.04, b: 0.19 }
 const dot = '·'
 const star = '*'
 
+// No metal is this vivid, at any heat.
+const star_style = Style { color: :rgb(255, 255, 255), background: :rgb(215, 0, 215), bold: true }
+
 fn Tint.mix(self, other: Tint, share: F64) -> Tint {
   Tint {
     lightness: @lightness + (other.lightness - @lightness) * share,
@@ -233,7 +236,9 @@ pub fn draw(edit frame: Frame, shop: Workshop, edges: [Side], has_color: Bool) {
     for column in 0..scale.width {
       letter = lettering.get((column, row))
       has_dot = is_dotted(shop.sheet, scale, edges, column, row)
-      if has_color {
+      if has_color and letter == star {
+        frame.put(column, row, "{star}", star_style)
+      } else if has_color {
         paint(edit frame, shop, scale, column, row, letter else if has_dot { dot } else { none })
       } else {
         glyph = letter else plain_glyph(shop, scale, column, row, has_dot)

@@ -315,11 +315,13 @@ test "in color, hammered metal is lighter and darker by turns, whatever is writt
   }
 }
 
-// From 0 for black to 1 for white, in steps that look even.
-fn lightness(color: tui.Color) -> F64 {
+fn oklab_of(color: tui.Color) -> (F64, F64, F64) {
   :rgb(red, green, blue) = color else panic("the picture is in true color")
-  colors.rgb(red, green, blue).to_oklab().0
+  colors.rgb(red, green, blue).to_oklab()
 }
+
+// From 0 for black to 1 for white, in steps that look even.
+fn lightness(color: tui.Color) -> F64 { oklab_of(color).0 }
 
 test "a border is far darker than the grains on both sides, and far lighter than an impurity" {
   var shop = Workshop.new(each(1..4))
@@ -444,4 +446,32 @@ test "a small picture has a star even for a cell that it leaves out, and an empt
   shop = sheltering([[0], [51], [1871]])
   expect drawn(shop, (13, 5), each(true, false)).count("*") == 3
   expect drawn(shop, each((0, 0), (1, 1), (9, 0)), true).is_blank()
+}
+
+// How far apart two colors look. Black and white are 1 apart.
+fn color_distance(first: tui.Color, second: tui.Color) -> F64 {
+  (one, other) = (oklab_of(first), oklab_of(second))
+  ((one.0 - other.0).powi(2) + (one.1 - other.1).powi(2) + (one.2 - other.2).powi(2)).sqrt()
+}
+
+test "in color, a star is bold, on a color that's unlike any other in the picture" {
+  var shop = Workshop.new(each(1..4))
+  for _ in 0..each(0..3) { shop.turn_furnace() }
+  shop.toggle_jet(:torch)
+  shop.hammer()
+  pass_days(edit shop, 3)
+  shop.accept_petition(:shelter)
+
+  shown = characters_of(shop, 52, true, [:south])[..18].join([])
+  stars = shown.filter(((letter, _)) => letter == '*').map(((_, style)) => style)
+  expect stars.size == 3
+  for marked in stars {
+    expect marked.bold and lightness(marked.color) - lightness(marked.background) > 0.35
+    for (_, style) in shown.filter(((letter, _)) => letter != '*') {
+      expect color_distance(marked.background, style.color) > 0.15
+      expect color_distance(marked.background, style.background) > 0.15
+    }
+  }
+
+  expect characters_of(shop, 52, false, []).join([]).all(((_, style)) => style == Style {})
 }
