@@ -18,7 +18,7 @@ fn petition_wish(kind: Kind) -> Text {
 
 table petition_hint(kind: Kind) -> Str {
   :shelter  => "Carry wide water from one of them to the next, every two days."
-  :wall     => "Pin its border, with six medium pinches of impurities on it."
+  :wall     => "Pin its border, with six medium pinches of impurities on it. Beware: impurities count against the commissions."
   :ambition => "Keep the furnace hot, and hammer just outside its border each day."
 }
 

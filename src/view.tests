@@ -712,3 +712,8 @@ test "the longest cards take a row from the oldest survivor or the news, and fit
   expect screen.contains("Shelter is accepted") == (rows >= 25)
   expect screen.contains("Oldest survivor") == (rows >= 30)
 }
+
+test "Wall's hint warns that impurities count against the commissions, on offer or open" {
+  expect prose(screen_after(each("e", "e2e")))
+    .contains("on it. Beware: impurities count against the commissions.")
+}
