@@ -1,9 +1,10 @@
-// A slow model of the petitions' rules, which watches the same game played with no petitions. It
-// counts the cells itself, and remembers every step.
+// A slow model of the rules for petitions and for taking back a pinch, which watches the same game
+// played with no petitions. It counts the cells itself, and remembers every step.
 import ./app { App }
 import ./grid { Spot }
 import ./helpers { move_to }
 import ./petitions { Kind, Outcome, Petition }
+import ./sheet { Cell }
 import ./town { Event }
 import ./workshop { Jet, Workshop }
 
@@ -15,6 +16,9 @@ type Witness {
   impurities_at_start: Int = 0,
   // Whether each step since accepting counts toward the 30 days.
   steps: List<Bool> = [],
+  // What the latest pinch's cells were before it. It's empty once the pinch is final.
+  pinched: List<(Spot, Cell)> = [],
+  steps_since_pinch: Int = 0,
 }
 
 fn areas_of(shop: Workshop) -> List<Int> {
@@ -52,6 +56,7 @@ fn Witness.accept(edit self, kind: Kind, shop: Workshop) {
   @events.push(:petition_accepted(Petition { kind, citizens: askers[first..first + count] }))
   @impurities_at_start = 1872 - areas.sum()
   @steps = []
+  @pinched = []
 }
 
 fn Witness.end(edit self, outcome: Outcome) {
@@ -80,6 +85,26 @@ fn Witness.look_at(edit self, shop: Workshop) {
   }
 }
 
+fn Witness.see_pinch(edit self, before: [Cell], after: [Cell]) {
+  changed = grid.spots().filter(spot => before[spot] != after[spot])
+  if changed.is_empty() { return }
+  @pinched = changed.map(spot => (spot, before[spot]))
+  @steps_since_pinch = 0
+}
+
+// Each citizen spreads back over what it had, a cell at a time, by shared sides.
+fn Witness.taken_back(self, take cells: List<Cell>) -> List<Cell> {
+  if @steps_since_pinch >= 300 { return cells }
+  for _ in @pinched {
+    for (spot, owner) in @pinched {
+      beside = grid.spots().filter(other => grid.distance_squared(spot, other) == 1)
+      if beside.any(other => cells[other] == owner) { cells[spot] = owner }
+    }
+  }
+
+  cells
+}
+
 type Steps = Int where 0 <= it <= 300
 type Pinches = Int where 1 <= it <= 8
 
@@ -91,6 +116,7 @@ type Action =
   | jet(Jet)
   | hammer(Spot)
   | sprinkle(Spot, Pinches)
+  | take_back
   | wait(Steps)
 
 type Twins { game: App, unasked: App, witness: Witness = Witness {} }
@@ -100,6 +126,23 @@ fn Twins.both(edit self, change: fn(edit App)) {
   change(edit @unasked)
   @witness.look_at(@unasked.shop)
   expect @game.shop.docket.open?.petition == @witness.open()
+}
+
+// Accepting a petition makes a pinch final, so the other game takes one back only when this one
+// may.
+fn Twins.take_back(edit self) {
+  before = copy @game.shop.sheet.cells
+  expected = @witness.taken_back(before)
+  expect @game.shop.cells_to_take_back()
+    == grid.spots().count(spot => before[spot] != expected[spot])
+  if expected == before {
+    @game.shop.take_back_pinch()
+  } else {
+    @both((edit game) => game.shop.take_back_pinch())
+    @witness.pinched = []
+  }
+
+  expect @game.shop.sheet.cells == expected
 }
 
 fn Twins.perform(edit self, action: Action) {
@@ -115,6 +158,7 @@ fn Twins.perform(edit self, action: Action) {
     :melt => {
       @witness.end(:given_up)
       @witness.events = []
+      @witness.pinched = []
       @both((edit game) => game.melt_down())
     }
     :furnace => @both((edit game) => game.shop.turn_furnace())
@@ -125,11 +169,17 @@ fn Twins.perform(edit self, action: Action) {
     }
     :sprinkle(spot, pinches) => {
       @both((edit game) => move_to(edit game.shop, spot))
-      for _ in 0..pinches { @both((edit game) => game.shop.sprinkle()) }
+      for _ in 0..pinches {
+        before = copy @unasked.shop.sheet.cells
+        @both((edit game) => game.shop.sprinkle())
+        @witness.see_pinch(before, @unasked.shop.sheet.cells)
+      }
     }
+    :take_back => @take_back()
     :wait(steps) => for _ in 0..steps {
       is_wet_wall = @witness.open()?.kind == :wall and @unasked.shop.jet is :water
       @witness.steps.push(@unasked.shop.furnace is :hot and not is_wet_wall)
+      @witness.steps_since_pinch += 1
       @both((edit game) => game.shop.step())
     }
   }
@@ -183,4 +233,19 @@ test "the same goes for a long game, in which petitions end in every way" {
 
   expect play(1, script.join([]))
     is [:granted, :lost(_), :out_of_time, :given_up, :too_many_impurities]
+}
+
+test "a pinch goes back as the model says, from hammered metal whose borders are on the move" (
+  seed: u8,
+  kind: Kind,
+  throws: [(Spot, Pinches, Steps); 3],
+) {
+  set_time_limit(120s)
+  var all: List<Action> = [:furnace, :jet(:torch), :accept(kind)]
+  for (spot, pinches, steps) in throws {
+    all += [:hammer(spot), :wait(20), :sprinkle(spot, pinches), :wait(steps), :take_back]
+    all += [:wait(10), :take_back]
+  }
+
+  _ = play(seed, all)
 }
