@@ -42,6 +42,7 @@ pub fn App.melt_down(edit self) {
   claim @shop.docket.open is none and @shop.docket.tally.granted == old @shop.docket.tally.granted
   claim @shop.docket.tally.failed
     == old @shop.docket.tally.failed + Int((old @shop).docket.open is not none)
+  claim @shop.pinch is none
 
   @shop.give_up_petition()
   @shop = Workshop.new(@seeds.next(), @shop.docket.tally)
@@ -67,6 +68,10 @@ pub fn App.verdict(self) -> Verdict? {
   claim if result is some(:spoiled | :blocked_by_pinch) {
     not order_book[@delivered].could_be_finished(@shop.sheet)
   }
+
+  // A pinch only changes how a spoiled commission is reported.
+  claim (result is some(:spoiled | :blocked_by_pinch))
+    == (@commission()?.judge(@shop.sheet, @shop.temperatures) == :spoiled)
 
   // Nobody is told to melt down a city that taking back a pinch could save.
   claim if result == :spoiled {

@@ -19,8 +19,13 @@ pub fn Pinch.between(before: Sheet, after: Sheet) -> Pinch? {
       and every spot in 0..cell_count { pinch.owners.get(spot) == buried_from(before, after, spot) }
   }
 
+  claim if result is some(pinch) {
+    every _, id in pinch.owners { id < before.next_id }
+  }
+
   var owners = Map<Spot, GrainId>()
   for spot in 0..cell_count {
+    invariant every _, id in owners { id < before.next_id }
     invariant every other in 0..cell_count {
       owners.get(other) == if other < spot { buried_from(before, after, other) } else { none }
     }
@@ -76,7 +81,12 @@ pub fn Pinch.given_back(self, take sheet: Sheet) -> Sheet {
   claim every id: GrainId { result.areas.has(id) == (old sheet).areas.has(id) }
 
   // A cell that goes back can put its citizen beside another, so each search starts afresh.
-  while @next_to_go_back(sheet) is some((spot, id)) { sheet.remove_impurity(spot, id) }
+  while @next_to_go_back(sheet) is some((spot, id)) {
+    invariant every other in 0..cell_count { @stayed_or_went_back(old sheet, sheet, other) }
+
+    sheet.remove_impurity(spot, id)
+  }
+
   sheet
 }
 

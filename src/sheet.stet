@@ -119,8 +119,17 @@ pub fn Sheet.supposing_returned(self, owners: Map<Spot, GrainId>) -> Sheet {
   }
 
   var supposed = copy self
-  for spot, id in owners {
-    if @cells[spot] is :impurity and @areas.has(id) { supposed.assign(spot, :metal(id)) }
+  for spot in 0..cell_count {
+    invariant supposed.next_id == @next_id
+    invariant every other in 0..cell_count {
+      (supposed.cells[other] is :impurity)
+        == (@cells[other] is :impurity
+          and not (other < spot and owners.get(other) is some(id) and @areas.has(id)))
+    }
+
+    if @cells[spot] is :impurity and owners.get(spot) is some(id) and @areas.has(id) {
+      supposed.assign(spot, :metal(id))
+    }
   }
 
   supposed
