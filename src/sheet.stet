@@ -120,7 +120,6 @@ pub fn Sheet.supposing_returned(self, owners: Map<Spot, GrainId>) -> Sheet {
 
   var supposed = copy self
   for spot in 0..cell_count {
-    invariant supposed.next_id == @next_id
     invariant every other in 0..cell_count {
       (supposed.cells[other] is :impurity)
         == (@cells[other] is :impurity
