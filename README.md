@@ -18,6 +18,7 @@ It's meant for a terminal of at least 80 by 24 with 256 colors. With fewer color
 | `t`, `c` | Turn the torch or the cooling water on or off |
 | `h` | Hammer. Fresh grains are born there once it's warm |
 | `i` | Sprinkle impurities, which pin borders |
+| `u` | Take back the latest pinch of impurities, within 5 days |
 | `r` | Change the tools' reach: a circle that's 9, 15 or 5 cells across |
 | `f` | Turn the furnace under the whole sheet: warm, hot or off |
 | Enter | Deliver the commission, once the whole sheet is cold |
@@ -44,7 +45,19 @@ twice to turn the furnace off, and press Enter once the sheet has cooled.
 
 The card calls a commission spoiled once impurities have left too few cells of metal for it, or no
 stretch of metal, joined by shared sides, that's large enough for its crystal. It doesn't notice any
-other hopeless sheet, such as an edge that's walled into scraps.
+other hopeless sheet, such as an edge that's walled into scraps. While the latest pinch is to
+blame and isn't final, the card says that it has to be taken back instead.
+
+## Taking back a pinch
+On the sheet, `u` gives each cell that the latest pinch turned into an impurity back to the citizen who
+had it. That's the only way for an impurity to go. It works paused or running, hot or cold, wherever the
+hand is, and a line below the picture offers it. A pinch that added no impurity doesn't count.
+
+A pinch is final once it has been taken back, another has been thrown, 5 days have run, or you accept a
+petition or start a new sheet. What's taken back is an open petition's to spare again.
+
+Nobody who is lost comes back, and no grain jumps. So a cell stays an impurity if its citizen has been
+lost, even to that very pinch, or isn't beside it. The offer then says how much of the pinch would go back.
 
 ## Petitions
 Take the citizens with more than 20 cells who have never been named in an accepted petition, in the
@@ -62,34 +75,42 @@ accepted it, or 60 days have run. At the same moment, a loss or too many impurit
 grant beats the deadline. Giving up fails it, and so does melting the city down. The 30 days start again
 whenever any time passes with the furnace not hot or, for Wall, with the water on.
 
-The open petition has a card beside the sheet, and each of its citizens bears a `*`. The petitions' page
-tallies those granted and those failed, across sheets.
+The open petition has a card beside the sheet, and each of its citizens bears a `*`, which in color is
+white on magenta. Whenever the 30 days wouldn't count, the card says why. The petitions' page tallies
+those granted and those failed, across sheets.
 
 ## What's proved
 - **The books.** The grains' areas and the impurities always add up to the whole sheet, and each area
   is a true count of that grain's cells.
 - **Growth.** In each step of time, a cell stays as it is, joins a grain that was beside it, or is
   hammered metal that becomes part of a new grain. Once a sheet is cast, nothing else gives a cell to a
-  grain. Time never changes the grain of a cell below 300°C, and never moves, adds or removes an
-  impurity. That anything does move, and how readily, is only tested.
+  grain, but for taking back a pinch. Time never changes the grain of a cell below 300°C, and never moves,
+  adds or removes an impurity. That anything does move, and how readily, is only tested.
 - **The tools.** A new sheet has no hammer marks. Only the hammer makes them, and it marks exactly the
   cells within its reach. A mark stays until its cell is warm. The sprinkler can only add impurities,
-  and only within reach. Only the code for the tools' keys swings the hammer or sprinkles, but which
-  key does what is only tested.
+  and only within reach. Only the code for the tools' keys swings the hammer, sprinkles or takes a
+  pinch back, but which key does what is only tested.
+- **Taking back.** It changes no cell but those that the latest pinch turned into impurities. Each goes
+  back to the citizen who had it, while that citizen is beside it, and none that could go back is left.
+  Every other impurity stays where it is, for good. A pinch is final exactly when the section above says.
+  Taking it back leaves the day, the heat, the hammer marks and the tools as they are, and adds nothing
+  to the chronicle unless it decides a petition.
 - **Commissions.** A commission is accepted exactly when every cell is cold and each of its wishes is
   met, by a true count of the largest piece's cells, or of the fine cells in an edge's four rows or
   columns. Its percentages are those counts, rounded down. Only a delivery brings the next commission,
   and it leaves the sheet as it is. That the wishes are those in the table above is only tested.
 - **Spoiled work.** A commission is judged spoiled whenever impurities leave no room for its crystal,
   however the grains are arranged. It's never judged spoiled while some arrangement of grains around
-  those impurities would meet all of its wishes.
-- **Petitions.** After each step of time and each pinch of impurities, the open petition is granted
-  exactly if its wish is met within its limits, and fails exactly if it has broken one. Nothing else grants
-  one, none stays open once it's decided, and none is decided already when it's offered. Each that's
-  accepted is either the open one or has ended once, by the chronicle's count, and the tally gains exactly
-  those endings. Giving up or melting the city down fails the open one, and keeps the rest of the tally.
-  Accepting and giving up change neither the metal, its heat, the tools nor the random numbers to come.
-  That the sheet then evolves as it would have is only tested, and so is whom each petition names.
+  those impurities would meet all of its wishes. Nor is the verdict "spoiled" given while one would do so
+  without the latest pinch, if that isn't final, apart from any cells of citizens who are lost.
+- **Petitions.** After each step of time, and each pinch that's thrown or taken back, the open petition
+  is granted exactly if its wish is met within its limits, and fails exactly if it has broken one.
+  Nothing else grants one, none stays open once it's decided, and none is decided already when it's
+  offered. Each that's accepted is either the open one or has ended once, by the chronicle's count, and
+  the tally gains exactly those endings. Giving up or melting the city down fails the open one, and
+  keeps the rest of the tally. Accepting and giving up change neither the metal, its heat, the tools nor
+  the random numbers to come. That the sheet then evolves as it would have is only tested, and so is
+  whom each petition names.
 - **The town.** Its citizens are exactly the grains on the sheet, and a lost grain never comes back.
   After the founding, the chronicle gains one birth for each grain that appears, one loss for each that
   vanishes, and no other births or losses. No entry is ever changed. Nobody alive was born before the
@@ -107,12 +128,17 @@ The proofs stop short of the screen, and they cover only calls that finish witho
 - Each commission accepts the least work that the table asks for, and refuses one cell less. All six
   can be delivered from one sheet, which a simple player does on three seeds.
 - The card calls a commission spoiled exactly when impurities have left too few cells of metal for it,
-  or too small a stretch. It asks for one piece when a citizen has the cells for a crystal, but is cut.
+  or too small a stretch, even without the latest pinch. It asks for one piece when a citizen has the
+  cells for a crystal, but is cut.
+- Taking back gives the cells that a slow model gives, among moving borders. The sheet's page offers it
+  exactly when it would remove an impurity, and says how many if that isn't the whole pinch.
 - Petitions name the citizens, and end at the moments and for the reasons, that a slow model of their
-  rules gives. Every cell stays as in the same game without them. On twenty seeds, the hot furnace alone
-  wins each kind on a minority, and a simple player who follows the table wins each on a majority.
-- A petition's page and card agree with the sheet, and both cards show in full at 80 by 24. Each
-  petitioner bears a star, and the commission's card names whose the largest crystal is.
+  rules gives. Every cell stays as in the same game without them, if the same pinches are taken back. On
+  twenty seeds, the hot furnace alone wins each kind on a minority, and a simple player who follows the
+  table wins each on a majority.
+- A petition's page and card agree with the sheet, and the card says why the 30 days wouldn't count.
+  Both cards and the offer show in full at 80 by 24. Each petitioner bears a star, whose color is unlike
+  the metal's, and the commission's card names whose the largest crystal is.
 - The chronicle's days, ages, parents, fates and deliveries, and whom it announces as the oldest.
 - The commission's card, the dots, the sidebar, the census and the news agree with the cells and the
   chronicle, on a screen of 80 columns. Names, colors, the hand and its ring are on the right cells.
