@@ -90,27 +90,25 @@ those granted and those failed, across sheets.
   cells within its reach. A mark stays until its cell is warm. The sprinkler can only add impurities,
   and only within reach. Only the code for the tools' keys swings the hammer, sprinkles or takes a
   pinch back, but which key does what is only tested.
-- **Taking back.** It changes no cell but those that the latest pinch turned into impurities. Each goes
-  back to the citizen who had it, while that citizen is beside it, and none that could go back is left.
-  Every other impurity stays where it is, for good. A pinch is final exactly when the section above says.
-  Taking it back leaves the day, the heat, the hammer marks and the tools as they are, and adds nothing
-  to the chronicle unless it decides a petition.
+- **Taking back.** It changes no cell but those that the latest pinch turned into impurities, and every
+  other impurity stays where it is, for good. A cell goes back only to the citizen who had it, and always
+  does if that citizen is beside it. That it never goes back to one who has moved away is only tested.
+  A pinch is final exactly when "Taking back a pinch" says. Taking it back leaves the day, the heat, the
+  hammer marks and the tools as they are, and adds nothing to the chronicle unless it decides a petition.
 - **Commissions.** A commission is accepted exactly when every cell is cold and each of its wishes is
   met, by a true count of the largest piece's cells, or of the fine cells in an edge's four rows or
   columns. Its percentages are those counts, rounded down. Only a delivery brings the next commission,
   and it leaves the sheet as it is. That the wishes are those in the table above is only tested.
-- **Spoiled work.** A commission is judged spoiled whenever impurities leave no room for its crystal,
-  however the grains are arranged. It's never judged spoiled while some arrangement of grains around
-  those impurities would meet all of its wishes. Nor is the verdict "spoiled" given while one would do so
-  without the latest pinch, if that isn't final, apart from any cells of citizens who are lost.
-- **Petitions.** After each step of time, and each pinch that's thrown or taken back, the open petition
-  is granted exactly if its wish is met within its limits, and fails exactly if it has broken one.
-  Nothing else grants one, none stays open once it's decided, and none is decided already when it's
-  offered. Each that's accepted is either the open one or has ended once, by the chronicle's count, and
-  the tally gains exactly those endings. Giving up or melting the city down fails the open one, and
-  keeps the rest of the tally. Accepting and giving up change neither the metal, its heat, the tools nor
-  the random numbers to come. That the sheet then evolves as it would have is only tested, and so is
-  whom each petition names.
+- **Spoiled work.** If impurities leave no room for a commission's crystal, it's judged either spoiled or
+  in need of having the latest pinch taken back. It's judged neither while some arrangement of grains
+  would meet its wishes. Nor is it judged spoiled if a pinch isn't yet final, and giving its cells back to
+  the living would allow such an arrangement. That a pinch is blamed only when it's at fault is only tested.
+- **Petitions.** The open petition is granted as soon as its wish is met within its limits, and never
+  otherwise. It fails as soon as it breaks a limit, or you give it up or melt the city down, and never
+  otherwise. None is already decided when it's offered. Each that ends is recorded once in the chronicle
+  and tallied once, and a new sheet keeps the tally. Accepting and giving up leave the metal, its heat, the
+  tools and the random numbers to come as they are. That the sheet then evolves as it would have is only
+  tested, and so are which petitions are offered and whom they name.
 - **The town.** Its citizens are exactly the grains on the sheet, and a lost grain never comes back.
   After the founding, the chronicle gains one birth for each grain that appears, one loss for each that
   vanishes, and no other births or losses. No entry is ever changed. Nobody alive was born before the
@@ -119,7 +117,9 @@ those granted and those failed, across sheets.
   game, and only the code for "Quit the game?" quits. Each does so only when `y` is pressed. When the
   questions open and close is only tested, and so are Ctrl-C and signals, which end the program at once.
 
-The proofs stop short of the screen, and they cover only calls that finish without a panic.
+The proofs stop short of the screen and the clock. They count time in steps, and it's only tested that
+60 steps make a day, and that time stops while you pause, read a page or answer a question. They also
+don't rule out a crash, and cover only what finishes without one.
 
 ## What's only tested
 - A cell's own heat sets its odds of moving and healing, and no direction is favored. Borders prefer
