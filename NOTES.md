@@ -1,10 +1,7 @@
 # Notes
 
 ## Open questions
-- Should `u` give a cell back to a citizen who has been lost, or who is no longer beside it? The ticket
-  says that each cell goes back, but that would break rule 5 or rule 2, which it doesn't name. So such a
-  cell stays an impurity, and the rest of the pinch goes back. That holds even if the pinch itself buried
-  the citizen, or landed on a stray cell that touched none of its grain, and no time has passed.
+None.
 
 ## Rules that must always hold
 1. **Nothing goes missing.** The grains' areas and the impurities add up to the whole sheet.
@@ -20,7 +17,7 @@
    crystal means one piece.
 7. **The screen doesn't mislead.** What it shows of a commission, a petition or a citizen is true of
    the sheet. The card never calls a commission spoiled that could still be finished, if need be by
-   taking back a pinch.
+   taking back a pinch. A notice is true of the latest petition to end.
 8. **The city lasts.** No key but Ctrl-C loses it until the player has answered `y`.
 9. **Petitions are fair.** One is granted exactly when its wish is met within its limits, and each that's
    accepted ends once and is tallied once.
@@ -76,6 +73,12 @@
 - In color, a `*` has a background of its own, which hides heat, hammer marks and the ring there.
 - A petition's card says why the 30 days wouldn't count, paused or running. Beside the chisel's "too hot"
   card, Shelter's reason takes one more row from the oldest survivor or the news, which at 24 rows is all.
+- When a petition ends, its card gives way to a notice of its kind, and that it was granted or why it
+  failed. That stays until 5 days have run, fractions included, or the player accepts another petition or
+  starts a new sheet. Melting the city down leaves none.
+- A cell whose citizen is lost, or isn't beside it, stays an impurity, and the rest of the pinch goes back.
+  That holds even if no time has passed, as when the pinch itself buried the citizen, or landed on a stray
+  cell that touched none of its grain. The help warns that waiting can cost cells.
 - A citizen is beside a cell if it shares a side with it, or with another cell that `u` gives back.
 - If only part of a pinch can go back, the offer says how much, and `u` makes the rest final. If none of it
   can, there's no offer and `u` does nothing, though a citizen may yet return to its side within the 5 days.
