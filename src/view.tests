@@ -637,6 +637,48 @@ test "it's called spoiled at once if the pinch buried a citizen whose cells it n
   screens.check_commission(player.game)
 }
 
+const take_it_back = "unless the latest pinch is taken back."
+const too_little = "Too little of the pinch can go back for now."
+const spoiled = "Too many impurities to finish this."
+
+fn Player.card_says(self, advice: Str) -> Bool { screens.card_text(@game).contains(advice) }
+
+// The game is paused, and the hand has thrown this many pinches at its third stop on the edge.
+fn with_buried_edge(seed: Int, pinches: Size) -> Player {
+  var player = Player { game: App.new(seed) }
+  stop = "i".repeat(30) + "dddd"
+  _ = player.press("p" + "s".repeat(8) + "a".repeat(10) + stop + stop + "i".repeat(pinches))
+  player
+}
+
+test "the card doesn't advise u if too little of the pinch would go back" {
+  var player = with_buried_edge(3, 27)
+  screen = player.press("")
+  expect screen.contains(", 117 impurities") and screen.contains("u take back 1 of the pinch's 2 ")
+  expect not player.card_says(take_it_back) and player.card_says(too_little)
+  expect player.press("u").contains(", 116 impurities") and player.card_says(spoiled)
+}
+
+test "nor if none of it would, and then the knife is spoiled after 5 days" {
+  var player = with_buried_edge(2, 25)
+  screen = player.press("p")
+  expect screen.contains(", 115 impurities") and not screen.contains("u take back")
+  expect not player.card_says(take_it_back) and player.card_says(too_little)
+  player.wait(5)
+  expect player.card_says(spoiled)
+}
+
+test "the card advises u if enough of the pinch would go back, even if that isn't all" {
+  (seed, pinches, before, line, after) =
+    each((4, 28, 115, offer, 114), (33, 23, 114, "u take back 1 of the pinch's 2 ", 113))
+
+  var player = with_buried_edge(seed, pinches)
+  screen = player.press("")
+  expect screen.contains(", {before} impurities") and screen.contains(line)
+  expect player.card_says(take_it_back)
+  expect player.press("u").contains(", {after} impurities") and player.card_says("Hammer along")
+}
+
 test "a petition's card says why the 30 days wouldn't count" {
   (keys, reason) = each(
     ("e2", "The furnace isn't hot"),
