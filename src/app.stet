@@ -78,11 +78,24 @@ pub fn App.verdict(self) -> Verdict? {
     not order_book[@delivered].could_be_finished(@shop.sheet_at_best())
   }
 
+  // If the card says to take the pinch back, doing so leaves the commission unspoiled.
+  claim if after_taking_back(@shop) returns later {
+    if result == :blocked_by_pinch {
+      order_book[@delivered].judge(later.sheet, later.temperatures) is not :spoiled
+    }
+  }
+
   order = try @commission()
   verdict = order.judge(@shop.sheet, @shop.temperatures)
   if verdict is not :spoiled { return verdict }
   at_best = order.judge(@shop.sheet_at_best(), @shop.temperatures)
   if at_best is :spoiled { :spoiled } else { :blocked_by_pinch }
+}
+
+// What the key u does. Only the claim above calls this.
+fn after_taking_back(take shop: Workshop) -> Workshop {
+  shop.take_back_pinch()
+  shop
 }
 
 pub fn App.edges_wanted(self) -> List<Side> {

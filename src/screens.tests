@@ -176,8 +176,11 @@ fn lasting_impurities(shop: Workshop) -> Sheet {
 
 fn advice_for(game: App, goals: [(Goal, Int)]) -> Text {
   if not has_enough_metal(game.shop.sheet, goals) {
-    is_hopeless = not has_enough_metal(lasting_impurities(game.shop), goals)
-    return if is_hopeless { "Too many impurities" } else { "This can't be finished unless" }
+    if not has_enough_metal(lasting_impurities(game.shop), goals) { return "Too many impurities" }
+    var obedient = copy game.shop
+    obedient.take_back_pinch()
+    if has_enough_metal(obedient.sheet, goals) { return "This can't be finished unless" }
+    return "This can't be finished yet. Too little of the pinch can go back for now."
   }
 
   for (goal, target) in goals {

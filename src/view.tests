@@ -679,6 +679,36 @@ test "the card advises u if enough of the pinch would go back, even if that isn'
   expect player.press("u").contains(", {after} impurities") and player.card_says("Hammer along")
 }
 
+// It can spare 83 of the edge's cells.
+fn has_room_for_knife(shop: Workshop) -> Bool {
+  shop.sheet.cells[32 * 52..].count(cell => cell is :impurity) <= 83
+}
+
+test "as the pinch that blocks the knife ages, the card advises u exactly when u would save it" (
+  seed: u8,
+  is_torched: Bool,
+) {
+  set_time_limit(120s)
+  var player = Player { game: App.new(seed) }
+  _ = player.press("pf" + "s".repeat(8) + "a".repeat(13) + "hdd".repeat(14))
+  helpers.pass_days(edit player.game.shop, 1)
+  var throws = 0
+  while has_room_for_knife(player.game.shop) {
+    helpers.move_to(edit player.game.shop, 34 * 52 + 4 + throws % 6 * 8)
+    player.game.shop.sprinkle()
+    throws += 1
+  }
+
+  if is_torched { _ = player.press("t") }
+  for _ in 0..=5 {
+    var obedient = copy player
+    _ = obedient.press("u")
+    expect player.card_says(take_it_back) == has_room_for_knife(obedient.game.shop)
+    screens.check_commission(player.game)
+    helpers.pass_days(edit player.game.shop, 1)
+  }
+}
+
 test "a petition's card says why the 30 days wouldn't count" {
   (keys, reason) = each(
     ("e2", "The furnace isn't hot"),
