@@ -17,7 +17,8 @@ None.
    crystal means one piece.
 7. **The screen doesn't mislead.** What it shows of a commission, a petition or a citizen is true of
    the sheet. The card never calls a commission spoiled that could still be finished, if need be by
-   taking back a pinch. A notice is true of the latest petition to end.
+   taking back a pinch. If it says to take the pinch back, pressing `u` then leaves the commission
+   unspoiled. A notice is true of the latest petition to end.
 8. **The city lasts.** No key but Ctrl-C loses it until the player has answered `y`.
 9. **Petitions are fair.** One is granted exactly when its wish is met within its limits, and each that's
    accepted ends once and is tallied once.
@@ -41,7 +42,8 @@ None.
 - An impurity replaces a cell of metal, so impurities can bury a grain. They count against a
   commission's percentage.
 - The advice that a commission is spoiled comes before any other. While it's only the latest pinch that
-  spoils it, and that isn't final, the card says that the pinch has to be taken back.
+  spoils it, and that isn't final, the card says to take the pinch back if that would save it now, and
+  otherwise that too little of the pinch can go back for now.
 - README.md's numbers for the commissions, edges, fine grains, petitions and reach are the rules.
 - Delivering leaves the sheet and its city as they are. After the last commission, play goes on.
 - A new sheet has a new chronicle, and keeps the player's place in the commissions and the tally of

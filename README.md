@@ -46,7 +46,8 @@ twice to turn the furnace off, and press Enter once the sheet has cooled.
 The card calls a commission spoiled once impurities have left too few cells of metal for it, or no
 stretch of metal, joined by shared sides, that's large enough for its crystal. It doesn't notice any
 other hopeless sheet, such as an edge that's walled into scraps. While the latest pinch is to
-blame and isn't final, the card says that it has to be taken back instead.
+blame and isn't final, the card says to take it back if `u`, pressed now, would save the commission. If it
+wouldn't, the card says that too little of the pinch can go back for now, since a citizen may yet return.
 
 ## Taking back a pinch
 On the sheet, `u` gives each cell that the latest pinch turned into an impurity back to the citizen who
@@ -100,9 +101,11 @@ those granted and those failed, across sheets.
   columns. Its percentages are those counts, rounded down. Only a delivery brings the next commission,
   and it leaves the sheet as it is. That the wishes are those in the table above is only tested.
 - **Spoiled work.** If impurities leave no room for a commission's crystal, it's judged either spoiled or
-  in need of having the latest pinch taken back. It's judged neither while some arrangement of grains
-  would meet its wishes. Nor is it judged spoiled if a pinch isn't yet final, and giving its cells back to
-  the living would allow such an arrangement. That a pinch is blamed only when it's at fault is only tested.
+  blocked by the latest pinch. It's judged neither while some arrangement of grains would meet its
+  wishes. Nor is it judged spoiled if a pinch isn't yet final, and giving its cells back to the living
+  would allow such an arrangement. When it's judged blocked, the advice is to take the pinch back exactly
+  if doing so now would leave it neither spoiled nor blocked. That too little can go back "for now" only
+  while the pinch is at fault is only tested.
 - **Petitions.** The open petition is granted as soon as its wish is met within its limits, and never
   otherwise. It fails as soon as it breaks a limit, or you give it up or melt the city down, and never
   otherwise. None is already decided when it's offered. Each that ends is recorded once in the chronicle

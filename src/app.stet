@@ -65,12 +65,12 @@ pub fn App.commission(self) -> Commission? { order_book.get(@delivered) }
 
 pub fn App.verdict(self) -> Verdict? {
   claim (result == :accepted) == @is_ready_to_deliver()
-  claim if result is some(:spoiled | :blocked_by_pinch) {
+  claim if result is some(:spoiled | :blocked_by_pinch | :blocked_for_now) {
     not order_book[@delivered].could_be_finished(@shop.sheet)
   }
 
   // A pinch only changes how a spoiled commission is reported.
-  claim (result is some(:spoiled | :blocked_by_pinch))
+  claim (result is some(:spoiled | :blocked_by_pinch | :blocked_for_now))
     == (@commission()?.judge(@shop.sheet, @shop.temperatures) == :spoiled)
 
   // Nobody is told to melt down a city that taking back a pinch could save.
@@ -78,10 +78,12 @@ pub fn App.verdict(self) -> Verdict? {
     not order_book[@delivered].could_be_finished(@shop.sheet_at_best())
   }
 
-  // If the card says to take the pinch back, doing so leaves the commission unspoiled.
+  // If the card says to take the pinch back, doing so leaves the commission unspoiled. If it says
+  // that too little can go back, doing so wouldn't.
   claim if after_taking_back(@shop) returns later {
-    if result == :blocked_by_pinch {
-      order_book[@delivered].judge(later.sheet, later.temperatures) is not :spoiled
+    if result is some(:blocked_by_pinch | :blocked_for_now) {
+      (result == :blocked_by_pinch)
+        == (order_book[@delivered].judge(later.sheet, later.temperatures) is not :spoiled)
     }
   }
 
@@ -89,7 +91,9 @@ pub fn App.verdict(self) -> Verdict? {
   verdict = order.judge(@shop.sheet, @shop.temperatures)
   if verdict is not :spoiled { return verdict }
   at_best = order.judge(@shop.sheet_at_best(), @shop.temperatures)
-  if at_best is :spoiled { :spoiled } else { :blocked_by_pinch }
+  if at_best is :spoiled { return :spoiled }
+  taken_back = order.judge(@shop.sheet_if_taken_back(), @shop.temperatures)
+  if taken_back is :spoiled { :blocked_for_now } else { :blocked_by_pinch }
 }
 
 // What the key u does. Only the claim above calls this.

@@ -204,8 +204,14 @@ fn Commission.is_spoiled(self, sheet: Sheet) -> Bool {
     or @wishes.any(wish => wish.room(sheet) < wish.cells_needed())
 }
 
-// A commission knows nothing of pinches, so it's App that tells `blocked_by_pinch` from `spoiled`.
-pub type Verdict = spoiled | blocked_by_pinch | unfinished | too_hot | accepted
+// A commission knows nothing of pinches, so it's App that tells the first three apart.
+pub type Verdict =
+  | spoiled
+  | blocked_by_pinch  // taking the latest pinch back now would save it
+  | blocked_for_now   // the pinch is to blame, but too little of it can go back yet
+  | unfinished
+  | too_hot
+  | accepted
 
 pub fn Commission.judge(self, sheet: Sheet, temperatures: Heat) -> Verdict {
   // **Commissions are fair.**

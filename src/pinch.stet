@@ -79,10 +79,12 @@ pub fn Pinch.given_back(self, take sheet: Sheet) -> Sheet {
   claim @was_given_back(old sheet, result)
   claim result.hammered == old sheet.hammered and result.next_id == old sheet.next_id
   claim every id: GrainId { result.areas.has(id) == (old sheet).areas.has(id) }
+  claim if result.cells == old sheet.cells { identical(result, old sheet) }
 
   // A cell that goes back can put its citizen beside another, so each search starts afresh.
   while @next_to_go_back(sheet) is some((spot, id)) {
     invariant every other in 0..cell_count { @stayed_or_went_back(old sheet, sheet, other) }
+    invariant identical(sheet, old sheet) or sheet.impurities < old sheet.impurities
 
     sheet.remove_impurity(spot, id)
   }

@@ -271,6 +271,7 @@ table advice(verdict: Verdict, wish: Wish, is_in_pieces: Bool) -> Str {
   :too_hot          | _                | _     => "Now make it all cold. Turn off the torch and furnace, and cool the hot spots."
   :spoiled          | _                | _     => "Too many impurities to finish this. Press n for a new sheet."
   :blocked_by_pinch | _                | _     => "This can't be finished unless the latest pinch is taken back."
+  :blocked_for_now  | _                | _     => "This can't be finished yet. Too little of the pinch can go back for now."
   :unfinished       | :fine_edge(_, _) | _     => "Hammer along the edge, and keep it gently warm."
   :unfinished       | :giant(_)        | true  => "The crystal has to be in one piece. Torch the gaps to join it up."
   :unfinished       | :giant(_)        | false => "Torch a big grain's border, or hammer its rivals."

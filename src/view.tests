@@ -616,7 +616,7 @@ fn at_the_mirrors_limit(spots: [grid.Spot]) -> Player {
 test "a commission isn't called spoiled while taking back the pinch would save it" {
   var player = at_the_mirrors_limit([])
   screen = player.press("i")
-  expect screen.contains("This can't be finished") and not screen.contains("Too many impurities")
+  expect screen.contains("unless the latest pinch") and not screen.contains("Too many impurities")
   expect player.press("\r") == screen
   screens.check_commission(player.game)
   expect player.press("u").contains("Ready!")

@@ -215,10 +215,14 @@ pub fn Workshop.sheet_at_best(self) -> Sheet {
   if @pinch is some(latest) { @sheet.supposing_returned(latest.owners) } else { @sheet }
 }
 
+// The sheet as it would be if the latest pinch were taken back now.
+pub fn Workshop.sheet_if_taken_back(self) -> Sheet {
+  if @pinch is some(latest) { latest.given_back(@sheet) } else { @sheet }
+}
+
 // How many of the latest pinch's cells could go back now.
 pub fn Workshop.cells_to_take_back(self) -> Int {
-  latest = @pinch else return 0
-  @sheet.impurities - latest.given_back(@sheet).impurities
+  @sheet.impurities - @sheet_if_taken_back().impurities
 }
 
 // Does nothing unless some cell can go back.
@@ -228,6 +232,8 @@ pub fn Workshop.take_back_pinch(edit self) {
   } else {
     @sheet.cells == old @sheet.cells
   }
+
+  claim identical(@sheet, (old self).sheet_if_taken_back())
 
   // It's taken back only once.
   claim @pinch == if @sheet.cells == old @sheet.cells { old @pinch } else { none }
@@ -245,8 +251,7 @@ pub fn Workshop.take_back_pinch(edit self) {
   claim @town.today == old @town.today
   claim if @docket.open == old @docket.open { @town.chronicle == old @town.chronicle }
 
-  latest = @pinch else return
-  restored = latest.given_back(@sheet)
+  restored = @sheet_if_taken_back()
   if restored.cells == @sheet.cells { return }
   @sheet = restored
   @pinch = none
