@@ -3,12 +3,25 @@
 import ./petitions { Attempt, Kind, Outcome, Petition }
 import ./sheet { GrainId, Sheet }
 import ./town { Town }
-import ./workshop { Furnace, Jet }
+import ./workshop { Furnace, Jet, steps_per_day }
+
+const days_of_notice = 5
 
 pub data Tally { granted: Size = 0, failed: Size = 0 }
 
+// How a petition ended, and how long ago.
+pub data Notice { petition: Petition, outcome: Outcome, steps_run: Size = 0 }
+
+// It's none once the notice has had its time.
+pub fn Notice.after_step(self) -> Notice? {
+  later = Notice { ..self, steps_run: @steps_run + 1 }
+  if later.steps_run < days_of_notice * steps_per_day { later } else { none }
+}
+
 pub type Docket {
   pub readonly open: Attempt? = none,
+  // Of the latest petition to end, for a few days or until another is accepted.
+  pub readonly notice: Notice? = none,
   pub readonly tally: Tally,
   // Everyone who has been named in an accepted petition.
   pub readonly named: Set<GrainId> = Set(),
@@ -59,11 +72,13 @@ pub fn Docket.accept(edit self, kind: Kind, sheet: Sheet, edit town: Town) {
   petition = offers.first_where(offer => offer.kind == kind) else return
   @named.extend(petition.citizens)
   @open = Attempt { petition, impurities_at_start: sheet.impurities }
+  @notice = none
   town.record_petition(petition)
 }
 
 pub fn Docket.count_step(edit self, furnace: Furnace, jet: Jet) {
   @open = @open?.after_step(furnace, jet)
+  @notice = @notice?.after_step()
 }
 
 // Ends the open petition, if it has been decided.
@@ -79,5 +94,6 @@ pub fn Docket.give_up(edit self, edit town: Town) { @end(:given_up, edit town) }
 fn Docket.end(edit self, outcome: Outcome, edit town: Town) {
   attempt = @open.take() else return
   if outcome is :granted { @tally.granted += 1 } else { @tally.failed += 1 }
+  @notice = Notice { petition: attempt.petition, outcome }
   town.record_outcome(attempt.petition, outcome)
 }

@@ -148,6 +148,30 @@ test "an impurity that breaks a tie grants Ambition at once, and for good" {
   expect shop.docket.tally == Tally { granted: 1 }
 }
 
+test "a notice lasts until exactly 5 days have run, whether time or a key ended the petition" {
+  var shop = walled_in(:wall, :hot)
+  outcome = each(Outcome.granted, :given_up)
+  if outcome is :granted { pass_days(edit shop, 30) } else { shop.give_up_petition() }
+  for _ in 0..300 {
+    expect shop.docket.notice is some(notice)
+      and (notice.petition.kind, notice.outcome) == (:wall, outcome)
+    shop.step()
+  }
+
+  expect shop.docket.notice is none
+}
+
+test "only a petition that's really accepted takes a notice down" {
+  // Once Wall's citizen has been named, only four can ask.
+  var shop = walled_in(:wall, :off)
+  shop.give_up_petition()
+  shop.step()
+  before = copy shop.docket.notice
+  shop.accept_petition(:shelter)
+  shop.give_up_petition()
+  expect shop.docket.notice is not none and shop.docket.notice == before
+}
+
 // For a sheet that was laid out by hand, whose citizens might not be the ones to ask.
 pub fn opened(petition: Petition, sheet: Sheet) -> Docket {
   open = Attempt { petition, impurities_at_start: sheet.impurities }

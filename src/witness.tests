@@ -16,6 +16,7 @@ type Witness {
   impurities_at_start: Int = 0,
   // Whether each step since accepting counts toward the 30 days.
   steps: List<Bool> = [],
+  steps_since_ending: Int = 0,
   // What the latest pinch's cells were before it. It's empty once the pinch is final.
   pinched: List<(Spot, Cell)> = [],
   steps_since_pinch: Int = 0,
@@ -63,6 +64,12 @@ fn Witness.end(edit self, outcome: Outcome) {
   petition = @open() else return
   @events.push(:petition_ended(petition, outcome))
   @outcomes.push(outcome)
+  @steps_since_ending = 0
+}
+
+// The ending that the player should be told of.
+fn Witness.notice(self) -> Event? {
+  if @open() is none and @steps_since_ending < 300 { @events.last() } else { none }
 }
 
 fn Witness.look_at(edit self, shop: Workshop) {
@@ -125,7 +132,14 @@ fn Twins.both(edit self, change: fn(edit App)) {
   change(edit @game)
   change(edit @unasked)
   @witness.look_at(@unasked.shop)
-  expect @game.shop.docket.open?.petition == @witness.open()
+  @check_docket()
+}
+
+fn Twins.check_docket(self) {
+  docket = @game.shop.docket
+  expect docket.open?.petition == @witness.open()
+  expect docket.notice.map(notice => Event.petition_ended(notice.petition, notice.outcome))
+    == @witness.notice()
 }
 
 // Accepting a petition makes a pinch final, so the other game takes one back only when this one
@@ -180,6 +194,7 @@ fn Twins.perform(edit self, action: Action) {
       is_wet_wall = @witness.open()?.kind == :wall and @unasked.shop.jet is :water
       @witness.steps.push(@unasked.shop.furnace is :hot and not is_wet_wall)
       @witness.steps_since_pinch += 1
+      @witness.steps_since_ending += 1
       @both((edit game) => game.shop.step())
     }
   }
@@ -190,6 +205,7 @@ fn play(seed: Int, actions: [Action]) -> List<Outcome> {
   var twins = Twins { game: App.new(seed), unasked: App.new(seed) }
   for action in actions {
     twins.perform(action)
+    twins.check_docket()
     (shop, unasked, outcomes) = (twins.game.shop, twins.unasked.shop, twins.witness.outcomes)
     expect (shop.sheet, shop.temperatures) == (unasked.sheet, unasked.temperatures)
     expect shop.town.chronicle
