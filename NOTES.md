@@ -78,6 +78,8 @@ None.
 - When a petition ends, its card gives way to a notice of its kind, and that it was granted or why it
   failed. That stays until 5 days have run, fractions included, or the player accepts another petition or
   starts a new sheet. Melting the city down leaves none.
+- A notice doesn't name the citizen who was lost. At 24 rows, it takes the oldest survivor's place only if
+  it's of a failure, and is beside the chisel's "too hot" card.
 - A cell whose citizen is lost, or isn't beside it, stays an impurity, and the rest of the pinch goes back.
   That holds even if no time has passed, as when the pinch itself buried the citizen, or landed on a stray
   cell that touched none of its grain. The help warns that waiting can cost cells.

@@ -80,6 +80,10 @@ The open petition has a card beside the sheet, and each of its citizens bears a 
 white on magenta. Whenever the 30 days wouldn't count, the card says why. The petitions' page tallies
 those granted and those failed, across sheets.
 
+When a petition ends, its card gives way to a notice that it was granted, or that it failed and why. That
+stays until 5 days have run, or you accept another petition or start a new sheet. Melting the city down
+leaves no notice.
+
 ## What's proved
 - **The books.** The grains' areas and the impurities always add up to the whole sheet, and each area
   is a true count of that grain's cells.
@@ -140,8 +144,9 @@ don't rule out a crash, and cover only what finishes without one.
   twenty seeds, the hot furnace alone wins each kind on a minority, and a simple player who follows the
   table wins each on a majority.
 - A petition's page and card agree with the sheet, and the card says why the 30 days wouldn't count.
-  Both cards and the offer show in full at 80 by 24. Each petitioner bears a star, whose color is unlike
-  the metal's, and the commission's card names whose the largest crystal is.
+  A notice's words agree with the chronicle. Both cards, or the commission's and a notice, show in full
+  at 80 by 24, with the offer. Each petitioner bears a star, whose color is unlike the metal's, and the
+  commission's card names whose the largest crystal is.
 - The chronicle's days, ages, parents, fates and deliveries, and whom it announces as the oldest.
 - The commission's card, the dots, the sidebar, the census and the news agree with the cells and the
   chronicle, on a screen of 80 columns. Names, colors, the hand and its ring are on the right cells.

@@ -106,6 +106,20 @@ fn petition_card(shop: Workshop, attempt: Attempt) {
   ui.label("{attempt.spare_impurities(shop.sheet).with_noun("impurity", "impurities")} to spare")
 }
 
+fn petition_notice(notice: Notice) {
+  title = notice.petition.kind.title
+  reason = match notice.outcome {
+    :granted => return ui.label("{title} was granted", style: petition_news)
+    :lost(_) => "a citizen was lost"
+    :too_many_impurities => "too many impurities"
+    :out_of_time => "it ran out of time"
+    :given_up => "it was given up"
+  }
+
+  ui.label("{title} failed:", style: petition_news)
+  ui.label(reason, style: petition_news)
+}
+
 fn area_line(shop: Workshop, id: GrainId) {
   // The longest names leave room for a large area, but not for its unit.
   area = shop.sheet.area(id)

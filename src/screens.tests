@@ -126,7 +126,7 @@ pub fn check_commission(game: App) {
     line += 1
   }
 
-  end = card.find_where(text => text.starts_with("Shelter: "))
+  end = card.find_where(text => text.starts_with("Shelter: ") or notice_of(game).first() == text)
     else if game.shop.docket.open is none { 12 } else { 11 }
   advice = card[line..end].join(" ").trim()
   expect advice.starts_with(expected) and advice.ends_with(".")
@@ -322,6 +322,39 @@ pub fn check_petition(game: App) {
   expect frame.text()
     .lines()[21]
     .starts_with("Day {latest.day}  {town.tell(latest.event)}".first_bytes(78))
+}
+
+// The lines of a notice, for the latest ending in the chronicle.
+fn notice_of(game: App) -> List<Text> {
+  if game.shop.docket.notice is none { return [] }
+  events = game.shop.town.chronicle.map(entry => entry.event)
+  some(:petition_ended(petition, outcome)) =
+    events.last_where(event => event is :petition_ended(_, _)) else panic("a petition has ended")
+  title = petition.kind.title
+  match outcome {
+    :granted => ["{title} was granted"]
+    :lost(_) => ["{title} failed:", "a citizen was lost"]
+    :too_many_impurities => ["{title} failed:", "too many impurities"]
+    :out_of_time => ["{title} failed:", "it ran out of time"]
+    :given_up => ["{title} failed:", "it was given up"]
+  }
+}
+
+// The notice, what's under the hand, the offer and the news are all there. So is the oldest
+// survivor, unless the chisel is too hot and the notice has a reason.
+pub fn check_notice(game: App) {
+  (expected, frame) = (notice_of(game), frame_of(game))
+  expect not expected.is_empty()
+  has_oldest = not (expected.size == 2 and game.delivered == 4 and frame.text().contains("Hottest"))
+  if has_oldest { check_sheet_page(game) }
+  sidebar = sidebar_of(frame)[..if has_oldest { 15 } else { 18 }].last_items(expected.size + 3)
+  expect sidebar[..expected.size] == expected
+  check_under_hand(game, sidebar[expected.size..])
+
+  offer = offer_of(game.shop)
+  below = frame.text().lines()[19..22]
+  expect below[..offer.size].join("") == offer.join("")
+  expect below[offer.size..].all(line => line.starts_with("Day "))
 }
 
 // The line that offers to take back a pinch, if u would remove any impurity.

@@ -5,6 +5,7 @@ import extra/term_ui as ui
 import extra/tui { Key, Run, Style }
 import ./app { App }
 import ./commissions { Verdict, Wish, order_book }
+import ./docket { Notice }
 import ./grid { Side }
 import ./growth
 import ./petitions { Attempt, Hindrance, Kind, Petition }
@@ -18,9 +19,10 @@ import ./workshop { Workshop }
 const sidebar_width = 27
 const news_rows = 3
 
-// The rows that a commission, a petition and what's under the hand need together, unless both cards
-// are at their longest.
-const crowded_sidebar_rows = 20
+// The rows that a commission, a petition's card or notice, and what's under the hand need together,
+// unless the first two are both at their longest.
+const rows_with_card = 20
+const rows_with_notice = 15
 const oldest_survivor_rows = 3
 
 // The cells that the hand moves for one key.
@@ -28,6 +30,7 @@ const stride = 2
 
 const heading = Style { color: :yellow, bold: true }
 const muted = Style { dim: true }
+const petition_news = Style { color: :magenta, bold: true }
 
 table movement_keys(side: Side) -> (Key, Key) {
   :north => (:up, :char('w'))
@@ -186,14 +189,16 @@ fn title_bar(shop: Workshop) {
 }
 
 // The sheet, with a sidebar beside it and the latest news below. On a short screen, the oldest
-// survivor and then the older news give way to a petition's card. The picture keeps its size.
+// survivor and then the older news give way to a petition's card or notice. The picture keeps its
+// size.
 fn sheet_page(game: App, has_color: Bool) {
   ui.with_size((columns, rows) => {
     (width, height) =
       picture.size_within(max(columns - sidebar_width - 1, 0), max(rows - news_rows, 0))
-    has_petition = game.shop.docket.open is not none
+    has_card = game.shop.docket.open is not none
+    has_petition = has_card or game.shop.docket.notice is not none
     extra_rows = Int(has_longest_cards(game))
-    spare_rows = rows - crowded_sidebar_rows - extra_rows
+    spare_rows = rows - extra_rows - if has_card { rows_with_card } else { rows_with_notice }
     shows_oldest = not has_petition or spare_rows >= news_rows + oldest_survivor_rows
     news_shown = if has_petition { spare_rows.clamp(1 - extra_rows, news_rows) } else { news_rows }
 
@@ -227,11 +232,18 @@ fn sheet_page(game: App, has_color: Bool) {
   })
 }
 
-// Shelter's card gives a reason, and the commission's has an edge, a crystal and the hottest spot.
+// Shelter's card or a notice gives a reason, and the commission's card has an edge, a crystal and
+// the hottest spot.
 fn has_longest_cards(game: App) -> Bool {
   shop = game.shop
-  shop.docket.open?.petition.kind == :shelter
-    and petitions.hindrance(:shelter, shop.furnace, shop.jet) is not none
+  gives_reason = if shop.docket.open is some(attempt) {
+    attempt.petition.kind is :shelter
+      and petitions.hindrance(:shelter, shop.furnace, shop.jet) is not none
+  } else {
+    shop.docket.notice is some(notice) and notice.outcome is not :granted
+  }
+
+  gives_reason
     and game.commission() is some(order)
     and order.wishes is [:fine_edge(_, _), :giant(_)]
     and game.verdict() == :too_hot
@@ -251,6 +263,7 @@ fn sidebar(game: App, shows_oldest: Bool) {
 
   shop = game.shop
   if shop.docket.open is some(attempt) { petition_card(shop, attempt) }
+  if shop.docket.notice is some(notice) { petition_notice(notice) }
   degrees = shop.temperatures.at(shop.hand)
   ui.label("Here: {degrees}°C{if growth.is_cold(degrees) { ", cold" } else { "" }}", style: heading)
   citizen_card(shop, shop.sheet.grain_at(shop.hand), absent: "An impurity")
@@ -343,7 +356,7 @@ table event_style(event: Event) -> Style {
   :delivered(_)                                  => Style { color: :cyan, bold: true }
   :lost(_, _, _)                                 => Style {}
   :founded(_) or :became_oldest(_, _) or :left_alone(_) => Style { color: :yellow }
-  :petition_accepted(_) or :petition_ended(_, _) => Style { color: :magenta, bold: true }
+  :petition_accepted(_) or :petition_ended(_, _) => petition_news
 }
 
 fn chronicle_line(city: Town, entry: Entry, wraps: Bool) {

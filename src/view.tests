@@ -1,3 +1,4 @@
+import random
 import ./helpers
 import ./screens
 
@@ -10,9 +11,11 @@ fn Player.press(edit self, keys: Str) -> Text {
   @session.render((edit provider) => with ui.View = edit provider { show(edit @game, true) }).text()
 }
 
-fn Player.wait(edit self, seconds: Size) {
+fn Player.wait(edit self, seconds: Size) { @wait_tenths(10 * seconds) }
+
+fn Player.wait_tenths(edit self, tenths: Size) {
   _ = @press("")
-  for _ in 0..10 * seconds {
+  for _ in 0..tenths {
     @session.advance(100ms)
     _ = @press("")
   }
@@ -788,4 +791,84 @@ test "the longest cards take a row from the oldest survivor or the news, and fit
 test "Wall's hint warns that impurities count against the commissions, on offer or open" {
   expect prose(screen_after(each("e", "e2e")))
     .contains("on it. Beware: impurities count against the commissions.")
+}
+
+// The notice's words, or "" if there's none.
+fn Player.notice(self) -> Text {
+  card = screens.card_text(@game)
+  for kind in Kind.all {
+    for start in ["{kind.title} failed:", "{kind.title} was granted"] {
+      if card.find_bytes(start) is some(at) { return card[at..] }
+    }
+  }
+
+  ""
+}
+
+test "a notice says why Wall failed for 5 running days, whatever u and the news do" {
+  notice = "Wall failed: too many impurities"
+  var player = Player {}
+  expect player.press("pe2" + "i".repeat(8)).contains(", 26 impurities")
+    and player.notice() == notice
+  expect player.press("u").contains(", 22 impurities") and player.notice() == notice
+
+  _ = player.press("hfp")
+  player.wait(2)
+  _ = player.press("p")
+  player.session.advance(1m)
+  _ = player.press("")
+  _ = player.press("p")
+  player.wait_tenths(29)
+  expect not player.press("").contains("Wall fails, as") and player.notice() == notice
+  screens.check_notice(player.game)
+
+  player.wait_tenths(1)
+  expect player.notice() == ""
+}
+
+test "giving up leaves a notice, and accepting another or a new sheet leaves none" {
+  var player = Player {}
+  _ = player.press("pe1exe")
+  expect player.notice() == "Shelter failed: it was given up"
+  if each(true, false) {
+    screen = player.press("e2")
+    expect screen.contains("Wall: 0 of 30 days") and not screen.contains("failed")
+  }
+
+  expect player.press("ny") == screen_after("pny")
+}
+
+test "a day after Ambition is granted among births and losses, only the notice still says so" {
+  var player = Player {}, rng = random.new(1)
+  _ = player.press("pe3f")
+  while player.game.shop.docket.open is some(attempt) {
+    spots = helpers.just_beyond(player.game.shop.sheet, attempt.petition.citizens[0])
+    helpers.move_to(edit player.game.shop, rng.choice(spots) else panic("it has a border"))
+    _ = player.press("h")
+    helpers.pass_days(edit player.game.shop, 1)
+  }
+
+  helpers.pass_days(edit player.game.shop, 1)
+  expect not player.press("").contains("Ambition is granted")
+  expect player.notice() == "Ambition was granted"
+  screens.check_notice(player.game)
+}
+
+test "a notice says that a citizen was lost" {
+  var player = Player {}
+  _ = player.press("pe1f")
+  while player.open_kind() is not none { player.game.shop.step() }
+  expect player.notice() == "Shelter failed: a citizen was lost"
+  screens.check_notice(player.game)
+}
+
+test "the commission's card, a notice, what's under the hand and the offer show in full at 80 by 24" {
+  var player = Player { game: app.with_cold_sheet(finished_chisel(), each(0..=6)) }
+  _ = player.press("t")
+  for _ in 0..each(0, 10) { player.game.shop.step() }
+  screen = player.press("tpe1exei")
+  screens.check_commission(player.game)
+  screens.check_notice(player.game)
+  expect screen.contains(offer) and screen.contains("arrows move") and screen.contains("q quit")
+  expect screen.lines()[..21].all(line => not line.contains("…"))
 }
