@@ -22,6 +22,8 @@ fn sidebar_of(frame: Frame, rows: Size = 18) -> List<Text> {
 
 pub fn card_text(game: App) -> Text { sidebar_of(frame_of(game))[..12].join(" ") }
 
+pub fn sidebar_text(game: App) -> Text { sidebar_of(frame_of(game)).join(" ") }
+
 fn count_areas(sheet: Sheet) -> Map<Int, Int> {
   var areas = Map<Int, Int>()
   for cell in sheet.cells {

@@ -872,3 +872,48 @@ test "the commission's card, a notice, what's under the hand and the offer show 
   expect screen.contains(offer) and screen.contains("arrows move") and screen.contains("q quit")
   expect screen.lines()[..21].all(line => not line.contains("…"))
 }
+
+const too_late = "it's too late Press e, then x, to give up"
+
+fn Player.petition_says(self, words: Str) -> Bool { screens.sidebar_text(@game).contains(words) }
+
+test "Wall's card says that it's too late once 30 cold days have passed, and it fails at 60" {
+  var player = Player {}
+  _ = player.press("pe2ff")
+  helpers.pass_days(edit player.game.shop, 30)
+  expect player.petition_says("Wall: 0 of 30 days The furnace isn't hot")
+  expect not player.petition_says("too late")
+
+  player.game.shop.step()
+  for keys in ["", "ff", "c", "cf"] {
+    screen = player.press(keys)
+    expect player.petition_says("Wall: {too_late}") and player.petition_says("30 days left")
+    expect ["of 30 days", "isn't hot", "water is on"].all(part => not screen.contains(part))
+  }
+
+  helpers.pass_tenths(edit player.game.shop, 299)
+  expect player.open_kind() == :wall
+  helpers.pass_tenths(edit player.game.shop, 1)
+  expect player.notice() == "Wall failed: it ran out of time"
+}
+
+test "it isn't too late for Shelter with the furnace just turned off, until any time passes" {
+  var player = Player { game: app.with_cold_sheet(helpers.with_walled_citizens(), 0) }
+  _ = player.press("pfe1")
+  helpers.pass_days(edit player.game.shop, 10)
+  _ = player.press("f")
+  helpers.pass_days(edit player.game.shop, 25)
+  expect player.petition_says("Shelter: 25 of 30 days") and player.petition_says("25 days left")
+
+  expect not player.press("f").contains("too late")
+  expect player.petition_says("Shelter: 25 of 30 days The furnace isn't hot")
+  player.game.shop.step()
+  expect player.petition_says("Shelter: {too_late}")
+}
+
+test "it's never too late for Ambition" {
+  var player = Player {}
+  _ = player.press("pe3ff")
+  helpers.pass_days(edit player.game.shop, 59)
+  expect player.petition_says("1 day left") and not player.petition_says("too late")
+}
