@@ -173,7 +173,6 @@ test "only a petition that's really accepted takes a notice down" {
 }
 
 // For a sheet that was laid out by hand, whose citizens might not be the ones to ask.
-pub fn opened(petition: Petition, sheet: Sheet) -> Docket {
-  open = Attempt { petition, impurities_at_start: sheet.impurities }
-  Docket { open, tally: Tally {}, named: Set.of(petition.citizens) }
+pub fn opened(attempt: Attempt) -> Docket {
+  Docket { open: attempt, tally: Tally {}, named: Set.of(attempt.petition.citizens) }
 }

@@ -4,6 +4,7 @@ import extra/term_ui as ui
 import extra/tui { Frame }
 import ./app { App }
 import ./helpers { spots_where }
+import ./petitions { Attempt }
 import ./sheet { Cell, Sheet }
 import ./view
 import ./workshop { Workshop }
@@ -279,6 +280,12 @@ fn check_under_hand(game: App, lines: [Text]) {
   expect lines[1..] == card_of(here, "An impurity")
 }
 
+// Plays Shelter or Wall to its end, with the furnace hot and nobody lost.
+fn could_be_granted(take attempt: Attempt, sheet: Sheet) -> Bool {
+  while attempt.outcome(sheet) is none { attempt = attempt.after_step(:hot, :off) }
+  attempt.outcome(sheet) == :granted
+}
+
 // The open petition's card, what's under the hand, the offer and the latest news are all there.
 pub fn check_petition(game: App) {
   attempt = game.shop.docket.open else panic("a petition is open")
@@ -293,10 +300,17 @@ pub fn check_petition(game: App) {
     else => []
   }
 
-  days = "{attempt.steps_endured / 60} of 30 days"
+  title = attempt.petition.kind.title
+  top: List<Text> = if attempt.petition.kind is :ambition
+      or could_be_granted(attempt, game.shop.sheet) {
+    ["{title}: {attempt.steps_endured / 60} of 30 days"] + reason
+  } else {
+    ["{title}: it's too late", "Press e, then x, to give up"]
+  }
+
   expected: List<Text> = match attempt.petition.kind {
-    :shelter => ["Shelter: {days}"] + reason + lines
-    :wall => List.filled(2 - reason.size, "") + ["Wall: {days}"] + reason + lines
+    :shelter => top + lines
+    :wall => List.filled(3 - top.size, "") + top + lines
     :ambition => [
       "Ambition: be the largest",
       lines[0],

@@ -917,3 +917,27 @@ test "it's never too late for Ambition" {
   helpers.pass_days(edit player.game.shop, 59)
   expect player.petition_says("1 day left") and not player.petition_says("too late")
 }
+
+// Fewer than 30 days.
+type Endured = Int where 0 <= it < 1800
+type Idle = Int where 0 <= it < 3600
+
+test "whatever its days, a card says that it's too late exactly when it can no longer be won" (
+  kind: Kind,
+  endured: Endured,
+  idle: Idle,
+  furnace: workshop.Furnace,
+  jet: workshop.Jet,
+) {
+  set_time_limit(120s)
+  for steps_lost in [idle, 1800, 1801] {
+    // Otherwise its 60 days are over, and it has no card.
+    if steps_lost + endured >= 3600 { continue }
+    var game = App.new(1)
+    while game.shop.furnace != furnace { game.shop.turn_furnace() }
+    game.shop.toggle_jet(jet)
+    petition = game.shop.docket.on_offer(game.shop.sheet)[Int(kind)]
+    game.shop = workshop.with_petition(game.shop, petition, steps_lost + endured, endured)
+    screens.check_petition(game)
+  }
+}

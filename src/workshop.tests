@@ -171,8 +171,19 @@ pub fn with_cold_sheet(sheet: Sheet, first_name: Size = 0) -> Workshop {
   }
 }
 
-pub fn with_petition(take shop: Workshop, petition: petitions.Petition) -> Workshop {
-  shop.docket = docket.opened(petition, shop.sheet)
+pub fn with_petition(
+  take shop: Workshop,
+  petition: petitions.Petition,
+  steps_run: Size = 0,
+  steps_endured: Size = 0,
+) -> Workshop {
+  shop.docket = docket.opened(petitions.Attempt {
+    petition,
+    impurities_at_start: shop.sheet.impurities,
+    steps_run,
+    steps_endured,
+  })
+
   shop.town.record_petition(petition)
   shop
 }
