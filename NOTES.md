@@ -18,7 +18,8 @@ None.
 7. **The screen doesn't mislead.** What it shows of a commission, a petition or a citizen is true of
    the sheet. The card never calls a commission spoiled that could still be finished, if need be by
    taking back a pinch. If it says to take the pinch back, pressing `u` then leaves the commission
-   unspoiled. A notice is true of the latest petition to end.
+   unspoiled. A petition's card says that it's too late exactly when the days left can't hold the rest
+   of the 30. A notice is true of the latest petition to end.
 8. **The city lasts.** No key but Ctrl-C loses it until the player has answered `y`.
 9. **Petitions are fair.** One is granted exactly when its wish is met within its limits, and each that's
    accepted ends once and is tallied once.
@@ -73,8 +74,9 @@ None.
 - A petitioner's `*` is near its middle, and only the hand hides it. Two share a star only when they have
   too few characters between them. Below 80 by 24, it may stand for a cell that the picture leaves out.
 - In color, a `*` has a background of its own, which hides heat, hammer marks and the ring there.
-- A petition's card says why the 30 days wouldn't count, paused or running. Beside the chisel's "too hot"
-  card, Shelter's reason takes one more row from the oldest survivor or the news, which at 24 rows is all.
+- Until it's too late, a petition's card says why the 30 days wouldn't count, paused or running. Beside the
+  chisel's "too hot" card, Shelter's reason, or how to give it up, takes one more row from the oldest
+  survivor or the news, which at 24 rows is all.
 - When a petition ends, its card gives way to a notice of its kind, and that it was granted or why it
   failed. That stays until 5 days have run, fractions included, or the player accepts another petition or
   starts a new sheet. Melting the city down leaves none.

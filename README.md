@@ -80,6 +80,10 @@ The open petition has a card beside the sheet, and each of its citizens bears a 
 white on magenta. Whenever the 30 days wouldn't count, the card says why. The petitions' page tallies
 those granted and those failed, across sheets.
 
+Once Shelter or Wall needs more days than it has left, fractions included, its card says that it's too
+late, and how to give it up, in place of the count toward 30 and any such reason. The petition still stays
+open until it fails. Exactly enough days isn't too late, and Ambition never is.
+
 When a petition ends, its card gives way to a notice that it was granted, or that it failed and why. That
 stays until 5 days have run, or you accept another petition or start a new sheet. Melting the city down
 leaves no notice.

@@ -84,16 +84,23 @@ table hindrance_text(hindrance: Hindrance) -> Str {
   :water_on        => "The water is on"
 }
 
+// The line below the card's title, if it has one.
+fn petition_warning(shop: Workshop, attempt: Attempt) -> Text? {
+  if attempt.is_too_late() { return "Press e, then x, to give up" }
+  hindrance_text(try petitions.hindrance(attempt.petition.kind, shop.furnace, shop.jet))
+}
+
 fn petition_card(shop: Workshop, attempt: Attempt) {
   petition = attempt.petition
   progress = match petition.kind {
+    :shelter | :wall if attempt.is_too_late() => "it's too late"
     :shelter | :wall => "{attempt.days_endured()} of {petitions.days_to_endure} days"
     :ambition => "be the largest"
   }
 
   ui.label("{petition.kind.title}: {progress}", style: heading)
-  if petitions.hindrance(petition.kind, shop.furnace, shop.jet) is some(reason) {
-    ui.label(hindrance_text(reason), style: Style { color: :cyan, bold: true })
+  if petition_warning(shop, attempt) is some(warning) {
+    ui.label(warning, style: Style { color: :cyan, bold: true })
   }
 
   for id in petition.citizens { area_line(shop, id) }

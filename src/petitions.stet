@@ -101,6 +101,10 @@ pub fn Attempt.after_step(self, furnace: Furnace, jet: Jet) -> Attempt {
     (result.steps_endured == 0) == (hindrance(@petition.kind, furnace, jet) is not none)
   }
 
+  // Too late is for good, and it never becomes too late while the days count.
+  claim if @is_too_late() { result.is_too_late() }
+  claim if result.steps_endured > 0 { result.is_too_late() == @is_too_late() }
+
   counts = furnace is :hot and (@petition.kind is not :wall or jet is not :water)
   Attempt {
     ..self,
@@ -114,6 +118,17 @@ pub fn Attempt.days_endured(self) -> Int { @steps_endured / steps_per_day }
 
 // Rounded up.
 pub fn Attempt.days_left(self) -> Int { days_allowed - @steps_run / steps_per_day }
+
+// The days left can't hold the rest of the 30, fractions included.
+pub fn Attempt.is_too_late(self) -> Bool {
+  claim result
+    == (@petition.kind is :shelter | :wall
+      and 30 * steps_per_day - @steps_endured > 60 * steps_per_day - @steps_run)
+
+  steps_needed = days_to_endure * steps_per_day - @steps_endured
+  steps_left = days_allowed * steps_per_day - @steps_run
+  @petition.kind is not :ambition and steps_needed > steps_left
+}
 
 pub fn Attempt.spare_impurities(self, sheet: Sheet) -> Int {
   impurities_allowed - (sheet.impurities - @impurities_at_start)
@@ -140,6 +155,11 @@ fn Attempt.is_wish_met(self, sheet: Sheet) -> Bool {
 pub fn Attempt.outcome(self, sheet: Sheet) -> Outcome? {
   claim (result == :granted) == @is_won(sheet)
   claim (result is none) == not (@is_won(sheet) or @is_failed(sheet))
+
+  // Nobody is told to give up a petition that's then granted, or urged on until its time runs out.
+  claim if @petition.kind is :shelter | :wall and @steps_run <= 60 * steps_per_day {
+    if @is_too_late() { result != :granted } else { result != :out_of_time }
+  }
 
   // The reason that's given is true.
   claim match result {

@@ -232,18 +232,17 @@ fn sheet_page(game: App, has_color: Bool) {
   })
 }
 
-// Shelter's card or a notice gives a reason, and the commission's card has an edge, a crystal and
-// the hottest spot.
+// Shelter's card has a warning, or a notice has a reason, and the commission's card has an edge, a
+// crystal and the hottest spot.
 fn has_longest_cards(game: App) -> Bool {
   shop = game.shop
-  gives_reason = if shop.docket.open is some(attempt) {
-    attempt.petition.kind is :shelter
-      and petitions.hindrance(:shelter, shop.furnace, shop.jet) is not none
+  has_extra_line = if shop.docket.open is some(attempt) {
+    attempt.petition.kind is :shelter and petition_warning(shop, attempt) is not none
   } else {
     shop.docket.notice is some(notice) and notice.outcome is not :granted
   }
 
-  gives_reason
+  has_extra_line
     and game.commission() is some(order)
     and order.wishes is [:fine_edge(_, _), :giant(_)]
     and game.verdict() == :too_hot
