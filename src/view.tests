@@ -941,3 +941,57 @@ test "whatever its days, a card says that it's too late exactly when it can no l
     screens.check_petition(game)
   }
 }
+
+// The chisel can spare 453 impurities.
+fn chisel_with_impurities(count: Size) -> sheet.Sheet {
+  var metal = finished_chisel()
+  for spot in helpers.spots_where(spot => spot % 52 < 48).last_items(count) {
+    metal.add_impurity(spot)
+  }
+
+  metal
+}
+
+fn with_grain(take metal: sheet.Sheet, spots: [grid.Spot]) -> sheet.Sheet {
+  helpers.plant_grain(edit metal, spots)
+  metal
+}
+
+test "beside any advice on the chisel, Shelter's card shows in full when it's too late, and so does its notice" {
+  set_time_limit(120s)
+  (words, metal) = match each(0..8) {
+    0 => ("Ready!", finished_chisel())
+    1 => ("Now make it all cold.", finished_chisel())
+    2 => (spoiled, chisel_with_impurities(454))
+    3 => (take_it_back, chisel_with_impurities(453))
+    4 => (too_little, with_grain(chisel_with_impurities(453), [first_landing()[0], 4 * 52]))
+    5 => ("Hammer along", helpers.with_areas([21, 21, 21]))
+    6 => ("one piece", with_grain(finished_chisel(), helpers.spots_where(spot => spot % 52 == 30)))
+    else => (
+      "Torch a big",
+      with_grain(finished_chisel(), helpers.spots_where(spot => 30 <= spot % 52 < 48)),
+    )
+  }
+
+  var player = Player { game: app.with_cold_sheet(metal, 4) }
+  if words.starts_with("Now") {
+    _ = player.press("t")
+    for _ in 0..10 { player.game.shop.step() }
+  }
+
+  shelter = Petition { kind: :shelter, citizens: player.game.shop.sheet.ranking()[1..4] }
+  player.game.shop = workshop.with_petition(player.game.shop, shelter, steps_run: 1801)
+  _ = player.press(each("pi", "pffi"))
+  expect player.petition_says("Shelter: {too_late}")
+  screens.check_petition(player.game)
+
+  for keys in ["", "exe"] {
+    screen = player.press(keys)
+    expect player.card_says(words) and screen.contains("u take back")
+    expect screen.contains("arrows move") and screen.contains("q quit")
+    expect screen.lines()[..19].all(line => not line.contains("…"))
+    screens.check_commission(player.game)
+  }
+
+  screens.check_notice(player.game)
+}
