@@ -1,3 +1,4 @@
+import ./app
 import ./helpers { move_to, pass_days, plant_grain }
 import ./petitions { Kind, Petition }
 import ./workshop { Reach }
@@ -474,4 +475,25 @@ test "in color, a star is bold, on a color that's unlike any other in the pictur
   }
 
   expect characters_of(shop, 52, false, []).join([]).all(((_, style)) => style == Style {})
+}
+
+test "in color, impurities on the knife's edge are black and have no dot" {
+  var shop = app.App.new(1).shop
+  for _ in 0..2 { shop.change_reach() }
+  shop.move_hand(:south, 16)
+  shop.move_hand(:west, 16)
+  for _ in 0..4 { shop.sprinkle() }
+  shop.move_hand(:north, 16)
+
+  shown = characters_of(shop, 52, true, [:south])
+  impurities = helpers.spots_where(spot => shop.sheet.cells[spot] is :impurity)
+  expect impurities.size == 4
+  for spot in impurities {
+    (column, row) = (spot % 52, spot / 52)
+    partner = if row % 2 == 0 { spot + 52 } else { spot - 52 }
+    expect row >= 32 and shop.sheet.grain_at(partner) is some(id) and shop.sheet.area(id) > 20
+    (letter, style) = shown[row / 2][column]
+    expect letter == '▀'
+      and soot.color() == if row % 2 == 0 { style.color } else { style.background }
+  }
 }
