@@ -219,19 +219,19 @@ test "without color, the ring goes all around what the hammer marks" (
   })
 }
 
+fn is_coarse_on(shop: Workshop, edges: [Side], spot: Spot) -> Bool {
+  edges.any(edge => commissions.is_on_edge(spot, edge))
+    and shop.sheet.cells[spot] is :metal(id)
+    and shop.sheet.area(id) > 20
+}
+
 fn check_dots(columns: Columns, has_color: Bool, edge: Side) {
   shop = Workshop.new(1)
   (shown, written) =
     (characters_of(shop, columns, has_color, [edge]), written_places(shop, columns))
   each_character(columns, (column, row, spots) => {
     if written.has((column, row)) { return }
-    is_coarse = spots.any(spot => {
-      commissions.is_on_edge(spot, edge)
-        and shop.sheet.cells[spot] is :metal(id)
-        and shop.sheet.area(id) > 20
-    })
-
-    expect (shown[row][column].0 == '·') == is_coarse
+    expect (shown[row][column].0 == '·') == spots.any(spot => is_coarse_on(shop, [edge], spot))
   })
 }
 
@@ -496,4 +496,37 @@ test "in color, impurities on the knife's edge are black and have no dot" {
     expect letter == '▀'
       and soot.color() == if row % 2 == 0 { style.color } else { style.background }
   }
+}
+
+test "in color, each impurity is black on any edge, and only coarse metal without one has a dot" (
+  seed: u8,
+  columns: Columns,
+  edges: [Side; 2],
+  is_hammered: Bool,
+) {
+  var shop = Workshop.new(seed)
+  shop.change_reach()
+  for side in Side.all {
+    shop.move_hand(side, 99)
+    if is_hammered { shop.hammer() }
+    for _ in 0..8 { shop.sprinkle() }
+  }
+
+  (shown, undotted) =
+    (characters_of(shop, columns, true, edges), characters_of(shop, columns, true, []))
+  each_character(columns, (column, row, spots) => {
+    (letter, style) = shown[row][column]
+    if letter != '·' { expect (letter, style) == undotted[row][column] }
+    if undotted[row][column].0 != '▀' { return }
+
+    for half, color in [style.color, style.background] {
+      if shop.sheet.cells[spots[half]] is :impurity {
+        expect (letter, color) == ('▀', soot.color())
+      }
+    }
+
+    if spots.all(spot => shop.sheet.cells[spot] is :metal(_)) {
+      expect (letter == '·') == spots.any(spot => is_coarse_on(shop, edges, spot))
+    }
+  })
 }
