@@ -55,8 +55,8 @@ None.
   Escape returns to the game as it was, and no other key does anything.
 - Ctrl-C and signals end the program at once, even during a question. Ctrl-C gives code 130.
 - The hand, the hammer and the sprinkler work while the game is paused.
-- At any size, a character has a dot if either cell that it shows is coarse. Names, stars and the hand
-  hide dots.
+- At any size, a character has a dot if either cell that it shows is coarse, unless the other is an
+  impurity. Names, stars and the hand hide dots.
 - Without color, a character shows the first of these that it has: the hand, a star, a name, an impurity,
   the ring, a hammer mark, a dot, a border. Heat shows only as the temperature under the hand.
 - The news below the sheet cuts off an entry that's too long. The chronicle's page wraps it.

@@ -41,7 +41,8 @@ order, and each asks for at least this much:
 | Mirror | | 97% |
 
 For the first commission, hammer along the dotted bottom edge. When the bar turns green, press `f`
-twice to turn the furnace off, and press Enter once the sheet has cooled.
+twice to turn the furnace off, and press Enter once the sheet has cooled. Dots mark coarse metal, but
+never cover an impurity, which in color is black there as anywhere else.
 
 The card calls a commission spoiled once impurities have left too few cells of metal for it, or no
 stretch of metal, joined by shared sides, that's large enough for its crystal. It doesn't notice any
@@ -154,7 +155,7 @@ don't rule out a crash, and cover only what finishes without one.
 - The chronicle's days, ages, parents, fates and deliveries, and whom it announces as the oldest.
 - The commission's card, the dots, the sidebar, the census and the news agree with the cells and the
   chronicle, on a screen of 80 columns. Names, colors, the hand and its ring are on the right cells.
-  Hammer marks show among the dots, and so do impurities and the ring on a terminal without color. The
+  Hammer marks and impurities show among the dots, and so does the ring on a terminal without color. The
   chronicle's page has every word of each entry. Dots leave no gaps on a larger screen, and borders are
   much darker than the grains beside them.
 - The flow of heat, the reach of the torch and the water, the names and the keys.

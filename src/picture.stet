@@ -210,13 +210,13 @@ fn add_stars(edit lettering: Lettering, sheet: Sheet, scale: Scale, citizens: [G
   }
 }
 
-// Dots mark metal that's still too coarse, on the edges that a commission asks for.
+// Dots mark metal that's still too coarse, on the edges that a commission asks for. A dot blends
+// its character's two cells, so it would hide an impurity.
 fn is_dotted(sheet: Sheet, scale: Scale, edges: [Side], column: Size, row: Size) -> Bool {
   (upper, lower) = scale.spots_behind(column, row)
+  if sheet.cells[upper] is :impurity or sheet.cells[lower] is :impurity { return false }
   [upper, lower].any(spot => {
-    edges.any(side => commissions.is_on_edge(spot, side))
-      and sheet.cells[spot] is :metal(_)
-      and not commissions.is_fine(sheet, spot)
+    edges.any(side => commissions.is_on_edge(spot, side)) and not commissions.is_fine(sheet, spot)
   })
 }
 

@@ -197,8 +197,8 @@ fn advice_for(game: App, goals: [(Goal, Int)]) -> Text {
   if is_cold { "Ready!" } else { "Now make it all cold" }
 }
 
-// A character shows two cells, and has a dot if either needs work, unless a name, a star or the
-// hand is written there.
+// A character shows two cells, and has a dot if either needs work, unless the other is an impurity,
+// or a name, a star or the hand is written there.
 fn check_dots(frame: Frame, sheet: Sheet, goals: [Goal]) {
   areas = count_areas(sheet)
   for line, text in frame.text().lines()[1..19] {
@@ -210,7 +210,9 @@ fn check_dots(frame: Frame, sheet: Sheet, goals: [Goal]) {
           and areas[id] > 20
       })
 
-      expect (letter == '·') == needs_work
+      has_impurity =
+        [2 * line, 2 * line + 1].any(row => sheet.cells[52 * row + column] is :impurity)
+      expect (letter == '·') == (needs_work and not has_impurity)
     }
   }
 }
