@@ -60,6 +60,7 @@ petition or start a new sheet. What's taken back is an open petition's to spare 
 
 Nobody who is lost comes back, and no grain jumps. So a cell stays an impurity if its citizen has been
 lost, even to that very pinch, or isn't beside it. The offer then says how much of the pinch would go back.
+Borders move, so waiting can cost cells, most of all when the metal is hot. The help warns of that.
 
 ## Petitions
 Take the citizens with more than 20 cells who have never been named in an accepted petition, in the

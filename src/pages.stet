@@ -38,7 +38,12 @@ const key_guide: List<(Text, Text)> = [
   ("c", "Start or stop the water. Below {growth.waking_point}°C, nothing changes."),
   ("h", "Hammer. Fresh grains are born in hammered metal once it's warm."),
   ("i", "Sprinkle impurities. They pin borders, and only u removes any."),
-  ("u", "Take back the latest pinch of them, once, within {pinch.days_to_take_back} days."),
+  (
+    "u",
+    "Take back the latest pinch of them, once, within {pinch.days_to_take_back} days. A cell goes "
+      + "back only if its citizen is still beside it, so waiting can cost cells, most of all when the "
+      + "metal is hot.",
+  ),
   ("r", "Change your tools' reach: medium, wide or narrow."),
   ("f", "Turn the furnace under the whole sheet: warm, hot or off."),
   ("enter", "Deliver a commission. The whole sheet has to be cold."),
@@ -48,31 +53,28 @@ const key_guide: List<(Text, Text)> = [
   ),
 ]
 
+// It just fills a screen of 80 by 24, with no room for blank lines.
 fn help_page() {
-  ui.panel("How to play", padding: (1, 0), () => ui.scroll("help", () => ui.column(gap: 1, () => {
+  ui.panel("How to play", padding: (1, 0), () => ui.scroll("help", () => ui.column(() => {
     ui.text(
       "Metal is made of tiny crystals called grains, and each is a citizen. Warm "
         + "borders shift to shorten themselves, so large citizens absorb small ones."
     )
-    ui.column(() => {
-      for (key, meaning) in key_guide {
-        ui.row(() => {
-          ui.label(key, style: heading, width: :fixed(8))
-          ui.text(meaning, width: :fill)
-        })
-      }
-    })
+    for (key, meaning) in key_guide {
+      ui.row(() => {
+        ui.label(key, style: heading, width: :fixed(8))
+        ui.text(meaning, width: :fill)
+      })
+    }
 
-    ui.column(() => {
-      ui.text(
-        "An edge is {commissions.edge_depth} cells deep, and it's fine where its grains have at most "
-          + "{commissions.fine_area} cells. Dots mark what's still coarse. Great heat ruins fresh "
-          + "grains, so for the finest edge, hammer it cold, warm it briefly and cool it again."
-      )
-      ui.text(
-        "A crystal has to be in one piece: cells of one grain, joined by shared sides. Corners and "
-          + "impurities don't join them. The largest piece counts."
-      )
-    })
+    ui.text(
+      "An edge is {commissions.edge_depth} cells deep, and it's fine where its grains have at most "
+        + "{commissions.fine_area} cells. Dots mark what's still coarse. Great heat ruins fresh "
+        + "grains, so for the finest edge, hammer it cold, warm it briefly and cool it again."
+    )
+    ui.text(
+      "A crystal has to be in one piece: cells of one grain, joined by shared sides. Corners and "
+        + "impurities don't join them. The largest piece counts."
+    )
   })))
 }

@@ -605,6 +605,10 @@ test "the offer shows at any size and moves neither the cards nor the keys" {
 test "the help covers taking back, with no need to scroll" {
   help = prose(screen_after("?"))
   expect help.contains("u Take back the latest pinch of them, once, within 5 days.")
+  expect help.contains(
+    "A cell goes back only if its citizen is still beside it, so waiting can cost cells, "
+      + "most of all when the metal is hot."
+  )
   expect not help.contains("for good")
 }
 
