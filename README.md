@@ -114,14 +114,20 @@ leaves no notice.
   blocked by the latest pinch. It's judged neither while some arrangement of grains would meet its
   wishes. Nor is it judged spoiled if a pinch isn't yet final, and giving its cells back to the living
   would allow such an arrangement. When it's judged blocked, the advice is to take the pinch back exactly
-  if doing so now would leave it neither spoiled nor blocked. That too little can go back "for now" only
-  while the pinch is at fault is only tested.
+  if doing so now would leave it neither spoiled nor blocked. That it's judged blocked, and not spoiled,
+  only when the pinch is at fault is only tested.
 - **Petitions.** The open petition is granted as soon as its wish is met within its limits, and never
   otherwise. It fails as soon as it breaks a limit, or you give it up or melt the city down, and never
   otherwise. None is already decided when it's offered. Each that ends is recorded once in the chronicle
   and tallied once, and a new sheet keeps the tally. Accepting and giving up leave the metal, its heat, the
   tools and the random numbers to come as they are. That the sheet then evolves as it would have is only
   tested, and so are which petitions are offered and whom they name.
+- **Too late.** A petition is judged too late exactly when it's Shelter or Wall, and the days left can't
+  hold the rest of the 30. It then stays too late, and is never granted. Any other Shelter or Wall can't
+  run out of time while its days go on counting.
+- **Notices.** A petition that ends leaves a notice of its true outcome, unless the city is melted down.
+  A notice always agrees with the chronicle's latest ending, and there's none while a petition is open.
+  It stays exactly until 5 days have run, or you accept another petition or start a new sheet.
 - **The town.** Its citizens are exactly the grains on the sheet, and a lost grain never comes back.
   After the founding, the chronicle gains one birth for each grain that appears, one loss for each that
   vanishes, and no other births or losses. No entry is ever changed. Nobody alive was born before the
@@ -141,17 +147,19 @@ don't rule out a crash, and cover only what finishes without one.
 - Each commission accepts the least work that the table asks for, and refuses one cell less. All six
   can be delivered from one sheet, which a simple player does on three seeds.
 - The card calls a commission spoiled exactly when impurities have left too few cells of metal for it,
-  or too small a stretch, even without the latest pinch. It asks for one piece when a citizen has the
-  cells for a crystal, but is cut.
+  or too small a stretch, even without the latest pinch. It says to take that pinch back exactly when
+  pressing `u` would save the commission. It asks for one piece when a citizen has the cells for a crystal,
+  but is cut.
 - Taking back gives the cells that a slow model gives, among moving borders. The sheet's page offers it
   exactly when it would remove an impurity, and says how many if that isn't the whole pinch.
 - Petitions name the citizens, and end at the moments and for the reasons, that a slow model of their
   rules gives. Every cell stays as in the same game without them, if the same pinches are taken back. On
   twenty seeds, the hot furnace alone wins each kind on a minority, and a simple player who follows the
   table wins each on a majority.
-- A petition's page and card agree with the sheet, and the card says why the 30 days wouldn't count.
-  A notice's words agree with the chronicle. Both cards, or the commission's and a notice, show in full
-  at 80 by 24, with the offer. Each petitioner bears a star, whose color is unlike the metal's, and the
+- A petition's page and card agree with the sheet. The card says that it's too late exactly when a hot
+  furnace could no longer win Shelter or Wall, and until then says why the 30 days wouldn't count. A
+  notice's words agree with the chronicle. Both cards, or the commission's and a notice, show in full at
+  80 by 24, with the offer. Each petitioner bears a star, whose color is unlike the metal's, and the
   commission's card names whose the largest crystal is.
 - The chronicle's days, ages, parents, fates and deliveries, and whom it announces as the oldest.
 - The commission's card, the dots, the sidebar, the census and the news agree with the cells and the

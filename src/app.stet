@@ -42,7 +42,7 @@ pub fn App.melt_down(edit self) {
   claim @shop.docket.open is none and @shop.docket.tally.granted == old @shop.docket.tally.granted
   claim @shop.docket.tally.failed
     == old @shop.docket.tally.failed + Int((old @shop).docket.open is not none)
-  claim @shop.pinch is none
+  claim @shop.pinch is none and @shop.docket.notice is none
 
   @shop.give_up_petition()
   @shop = Workshop.new(@seeds.next(), @shop.docket.tally)

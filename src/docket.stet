@@ -14,6 +14,11 @@ pub data Notice { petition: Petition, outcome: Outcome, steps_run: Size = 0 }
 
 // It's none once the notice has had its time.
 pub fn Notice.after_step(self) -> Notice? {
+  claim (result is none) == (@steps_run + 1 >= 5 * 60)
+  claim if result is some(later) {
+    (later.petition, later.outcome) == (@petition, @outcome) and later.steps_run == @steps_run + 1
+  }
+
   later = Notice { ..self, steps_run: @steps_run + 1 }
   if later.steps_run < days_of_notice * steps_per_day { later } else { none }
 }
@@ -25,6 +30,17 @@ pub type Docket {
   pub readonly tally: Tally,
   // Everyone who has been named in an accepted petition.
   pub readonly named: Set<GrainId> = Set(),
+}
+  // A notice takes the card's place.
+  claim @open is none or @notice is none
+
+// **A notice is true of the latest petition to end.**
+pub spec fn Docket.agrees_with(self, town: Town) -> Bool {
+  if @notice is some(notice) {
+    town.latest_ending() == :petition_ended(notice.petition, notice.outcome)
+  } else {
+    true
+  }
 }
 
 // No petition stays open once it has been won, or has failed.
@@ -44,6 +60,15 @@ pub spec fn Docket.has_judged(self, attempt: Attempt?, sheet: Sheet, earlier: Ta
   @tally.granted == earlier.granted + Int(is_won)
     and @tally.failed == earlier.failed + Int(is_failed)
     and if is_won or is_failed { @open is none } else { @open == attempt }
+}
+
+// If the attempt is decided, there's a fresh notice of how. Otherwise the notice is `standing`.
+pub spec fn Docket.has_announced(self, attempt: Attempt?, sheet: Sheet, standing: Notice?) -> Bool {
+  if attempt is some(judged) and judged.outcome(sheet) is some(outcome) {
+    @notice == Notice { petition: judged.petition, outcome }
+  } else {
+    @notice == standing
+  }
 }
 
 pub fn Docket.new(tally: Tally) -> Docket { Docket { tally } }
@@ -84,6 +109,8 @@ pub fn Docket.count_step(edit self, furnace: Furnace, jet: Jet) {
 // Ends the open petition, if it has been decided.
 pub fn Docket.judge(edit self, sheet: Sheet, edit town: Town) {
   claim @has_judged(old @open, sheet, old @tally)
+  claim @has_announced(old @open, sheet, old @notice)
+  claim if (old self).agrees_with(old town) { @agrees_with(town) }
 
   if @open?.outcome(sheet) is some(outcome) { @end(outcome, edit town) }
 }

@@ -82,10 +82,16 @@ pub spec fn Town.petitions_granted(self) -> Int {
   @chronicle.count(entry => entry.event is :petition_ended(_, :granted))
 }
 
+// The chronicle's latest entry for the end of a petition.
+pub spec fn Town.latest_ending(self) -> Event? {
+  @chronicle.last_where(entry => entry.event is :petition_ended(_, _))?.event
+}
+
 spec fn Town.has_same_petitions(self, earlier: Town) -> Bool {
   @petitions_accepted() == earlier.petitions_accepted()
     and @petitions_ended() == earlier.petitions_ended()
     and @petitions_granted() == earlier.petitions_granted()
+    and @latest_ending() == earlier.latest_ending()
 }
 
 pub fn Town.new(sheet: Sheet, first_name: Size) -> Town {
@@ -195,6 +201,8 @@ fn Town.record(edit self, event: Event) {
   claim @petitions_ended() == (old self).petitions_ended() + Int(event is :petition_ended(_, _))
   claim @petitions_granted()
     == (old self).petitions_granted() + Int(event is :petition_ended(_, :granted))
+  claim @latest_ending()
+    == if event is :petition_ended(_, _) { some(event) } else { (old self).latest_ending() }
 
   @chronicle.push(Entry { day: @today, event })
 }

@@ -1,7 +1,7 @@
 // One sheet on the bench: the player's tools, and the passing of time. The same seed and the same
 // actions always give the same city.
 import random { Rng }
-import ./docket { Docket, Tally }
+import ./docket { Docket, Notice, Tally }
 import ./grid { Side, Spot }
 import ./growth
 import ./heat { Degrees, Heat, PerMille }
@@ -87,6 +87,7 @@ pub type Workshop {
     @town.petitions_accepted() == (old @town).petitions_accepted()
   }
   claim every method { @has_tallied_endings(old self) }
+  claim @docket.agrees_with(@town)
 
 spec fn Workshop.has_tallied_endings(self, earlier: Workshop) -> Bool {
   granted = @docket.tally.granted - earlier.docket.tally.granted
@@ -126,7 +127,7 @@ spec fn Workshop.reaches(self, spot: Spot) -> Bool {
 pub fn Workshop.new(seed: i128, tally: Tally = Tally {}) -> Workshop {
   claim not result.sheet.hammered.has(true)
   claim result.docket.open is none and result.docket.tally == tally
-  claim result.pinch is none
+  claim result.pinch is none and result.docket.notice is none
 
   var rng = random.new(seed)
   sheet = Sheet.cast(founder_count, edit rng)
@@ -180,6 +181,7 @@ pub fn Workshop.sprinkle(edit self) {
   }
 
   claim @docket.has_judged(old @docket.open, @sheet, old @docket.tally)
+  claim @docket.has_announced(old @docket.open, @sheet, old @docket.notice)
 
   // A pinch that adds no impurity doesn't count. Any other is now the one to take back.
   claim if @sheet.cells == old @sheet.cells {
@@ -238,6 +240,7 @@ pub fn Workshop.take_back_pinch(edit self) {
   // It's taken back only once.
   claim @pinch == if @sheet.cells == old @sheet.cells { old @pinch } else { none }
   claim @docket.has_judged(old @docket.open, @sheet, old @docket.tally)
+  claim @docket.has_announced(old @docket.open, @sheet, old @docket.notice)
 
   // The day, the heat and the tools stay as they are. It's news only if it decides a petition.
   claim identical(self, Workshop {
@@ -274,6 +277,7 @@ pub fn Workshop.accept_petition(edit self, kind: Kind) {
 
   // Accepting makes the pinch final, so a petition never has more than its 24 to spare.
   claim @pinch == if @docket.open == old @docket.open { old @pinch } else { none }
+  claim @docket.notice == if @docket.open == old @docket.open { old @docket.notice } else { none }
 
   if @docket.open is not none { return }
   @docket.accept(kind, @sheet, edit @town)
@@ -283,6 +287,11 @@ pub fn Workshop.accept_petition(edit self, kind: Kind) {
 pub fn Workshop.give_up_petition(edit self) {
   claim @has_same_metal(old self)
   claim @docket.open is none and @docket.tally.granted == old @docket.tally.granted
+  claim if (old @docket).open is some(attempt) {
+    @docket.notice == Notice { petition: attempt.petition, outcome: :given_up }
+  } else {
+    @docket.notice == old @docket.notice
+  }
 
   @docket.give_up(edit @town)
 }
@@ -314,6 +323,12 @@ pub fn Workshop.step(edit self) {
     (old @docket).open?.after_step(@furnace, @jet),
     @sheet,
     old @docket.tally,
+  )
+
+  claim @docket.has_announced(
+    (old @docket).open?.after_step(@furnace, @jet),
+    @sheet,
+    (old @docket).notice?.after_step(),
   )
 
   claim @pinch == (old @pinch)?.after_step()
