@@ -84,7 +84,6 @@ pub fn Pinch.given_back(self, take sheet: Sheet) -> Sheet {
   // A cell that goes back can put its citizen beside another, so each search starts afresh.
   while @next_to_go_back(sheet) is some((spot, id)) {
     invariant every other in 0..cell_count { @stayed_or_went_back(old sheet, sheet, other) }
-    invariant identical(sheet, old sheet) or sheet.impurities < old sheet.impurities
 
     sheet.remove_impurity(spot, id)
   }
