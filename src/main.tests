@@ -2,6 +2,7 @@
 import sockets { FakeSignals }
 import system { FakeEnv, FakeLog, FakeStdin, FakeStdout }
 import unix { FakeTerminal }
+import extra/tui
 
 with Env = FakeEnv.new(),
   Log = FakeLog.new(),
@@ -27,6 +28,28 @@ test "--seed chooses the city" {
   Stdin.after(50ms, "qy")
   expect main() == 0
   expect Stdout.out.contains("{App.new(seed).shop.town.name(0)} is the oldest survivor")
+}
+
+test "the picture is in outlines unless the terminal has 256 colors, and may use them" {
+  run_as_written()
+  (term, no_color, has_color) =
+    each(("xterm", false, false), ("xterm-256color", true, false), ("xterm-256color", false, true))
+  Env.vars["LANG"] = "en_US.UTF-8"
+  Env.vars["TERM"] = term
+  if no_color { Env.vars["NO_COLOR"] = "1" }
+  Env.arguments = ["--seed", "1"]
+  Stdin.after(10ms, "pi")
+  Stdin.after(1s, "\x03")
+  expect main() == 130
+
+  // The game's screen is gone once the program has put the terminal back.
+  (drawn, _) = Stdout.out.cut_bytes("\x1b[?1049l")
+  var pane = tui.Pane.new(80, 24, 0)
+  _ = pane.push(drawn)
+  frame = pane.frame(0)
+  expect frame.text().contains(", 4 impurities")
+  expect frame.text().count("●") == if has_color { 0 } else { 4 }
+  expect frame.runs()[1].any(run => run.style.background is not :usual) == has_color
 }
 
 test "Ctrl-C ends it at once, even during a question, and isn't a success" {

@@ -49,6 +49,12 @@ test "the loss of any one citizen beats a grant at the same moment" {
   expect attempt(:shelter, [1, 2, 3], run: 1800, endured: 1800).outcome(sheet) == :lost(id)
 }
 
+test "of two who are buried at once, the reason is the first that's named, and not the impurities" {
+  var sheet = with_areas([21, 21, 21])
+  bury(edit sheet, 0, 42)
+  expect attempt(:shelter, [3, 2, 1]).outcome(sheet) == :lost(2)
+}
+
 test "a citizen who's cut in two still lives" {
   var sheet = with_areas([21])
   bury(edit sheet, 1, 19)

@@ -5,11 +5,14 @@ import ./screens
 // A Session runs the view with no terminal.
 type Player { game: App = App.new(1), session: ui.Session = ui.Session.new((80, 24)) }
 
-// Returns the text on the screen after these keys are typed.
-fn Player.press(edit self, keys: Str) -> Text {
+// Returns the screen after these keys are typed.
+fn Player.frame_after(edit self, keys: Str) -> tui.Frame {
   @session.send_keys(keys, uses_alt: false)
-  @session.render((edit provider) => with ui.View = edit provider { show(edit @game, true) }).text()
+  @session.render((edit provider) => with ui.View = edit provider { show(edit @game, true) })
 }
+
+// The same, as text.
+fn Player.press(edit self, keys: Str) -> Text { @frame_after(keys).text() }
 
 fn Player.wait(edit self, seconds: Size) { @wait_tenths(10 * seconds) }
 
@@ -998,4 +1001,63 @@ test "beside any advice on the chisel, Shelter's card shows in full when it's to
   }
 
   screens.check_notice(player.game)
+}
+
+// Each is a column and a row.
+fn impurity_places(shop: Workshop) -> List<(Int, Int)> {
+  spots = helpers.spots_where(spot => shop.sheet.cells[spot] is :impurity)
+  spots.map(spot => (grid.column(spot), grid.row(spot))).sorted()
+}
+
+test "after u, the next pinch lands afresh" {
+  var player = Player {}
+  _ = player.press("pi")
+  expect impurity_places(player.game.shop) == [(22, 17), (22, 18), (25, 18), (29, 16)]
+  _ = player.press("ui")
+  expect impurity_places(player.game.shop) == [(22, 16), (22, 18), (28, 18), (30, 20)]
+}
+
+test "the news cuts off a long entry, and the chronicle's page wraps it" {
+  var player = Player {}
+  expect player.press("pe1exe").lines()[21]
+    == "Day 1  Shelter fails, as it is given up. It was for Peg Anvil, Teo Bellows and …"
+
+  page = player.press("\t").lines()[2..22].map(line => prose(line))
+  expect player.game.shop.town.chronicle.size == 4
+  expect page.count(line => not line.is_empty()) == 5 and page[4] == "and Ada Copper."
+}
+
+test "a delivery doesn't make the pinch final, and u doesn't undo the delivery" {
+  var player = Player {}
+  _ = player.press("p" + "s".repeat(8) + "a".repeat(13) + "hdd".repeat(14) + "p")
+  player.wait(4)
+  _ = player.press("ff")
+  player.wait(3)
+  screen = player.press("p" + "w".repeat(12) + "a".repeat(12) + "i\r")
+  expect ["Commission 2 of 6", ", 4 impurities", offer].all(part => screen.contains(part))
+
+  after = player.press("u")
+  expect after.contains(", 0 impurities") and after.contains("Commission 2 of 6")
+}
+
+test "the key bar highlights the torch, the water and the pause, only while they're on" {
+  var player = Player {}
+  for (keys, lit) in [("", ""), ("t", "torch"), ("c", "cool"), ("p", "cool pause"), ("cp", "")] {
+    expect prose(ui.highlighted_text(player.frame_after(keys))) == lit
+  }
+}
+
+test "beside the chisel that's too hot, a failure's notice takes the oldest survivor's place at 24 rows" {
+  rows = each(24, 25)
+  var player = Player {
+    game: app.with_cold_sheet(finished_chisel(), 4),
+    session: ui.Session.new((80, rows)),
+  }
+
+  _ = player.press("t")
+  for _ in 0..10 { player.game.shop.step() }
+  screen = player.press("tpe1exe")
+  expect ["Hottest spot", "Shelter failed:", "it was given up"].all(part => screen.contains(part))
+  expect screen.lines().count(line => line.starts_with("Day ")) == 3
+  expect not screen.contains("take back") and screen.contains("Oldest survivor") == (rows == 25)
 }
