@@ -1,23 +1,23 @@
 // What the screen shows, and what each key does. This file puts the screen together, and has what
 // its parts share.
-part view/sheet_page, view/commission_card, view/petition_card
+part view/sheet_page, view/sidebar, view/commission_card, view/petition_card
 part view/pages, view/petitions_page, view/keys, view/questions
 
 import extra/term_ui as ui
 import extra/tui { Key, Run, Style }
 import ./app { App }
-import ./commissions { Verdict, Wish, order_book }
-import ./docket { Notice }
+import ./commissions { Percent, Verdict, Wish, order_book }
 import ./grid { Side }
 import ./growth
 import ./petitions { Attempt, Hindrance, Kind, Petition }
 import ./picture
 import ./pieces
 import ./pinch
-import ./sheet { GrainId }
+import ./sheet { GrainId, Sheet }
 import ./town { Entry, Event, Town }
 import ./workshop { Workshop }
 
+const plain = Style {}
 const heading = Style { color: :yellow, bold: true }
 const muted = Style { dim: true }
 const petition_news = Style { color: :magenta, bold: true }

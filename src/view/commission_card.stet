@@ -19,50 +19,46 @@ table advice(verdict: Verdict, wish: Wish, is_in_pieces: Bool) -> Str {
   :unfinished       | :giant(_)        | false => "Torch a big grain's border, or hammer its rivals."
 }
 
-fn commission_card(game: App) {
-  (some(order), some(verdict)) = (game.commission(), game.verdict()) else {
-    ui.label("Master of the guild", style: heading)
-    return ui.text(
-      "Every commission has been delivered. The city is yours to play with. Press e for its petitions."
-    )
-  }
+fn commission_card(game: App) -> Card {
+  (some(order), some(verdict)) = (game.commission(), game.verdict()) else return master_card()
 
-  sheet = game.shop.sheet
-  ui.label("Commission {game.delivered + 1} of {order_book.size}", style: heading)
-  ui.label(order.piece, style: Style { bold: true })
+  shop = game.shop
+  var card: Card = [
+    :label("Commission {game.delivered + 1} of {order_book.size}", heading),
+    :label(order.piece, Style { bold: true }),
+  ]
+
+  unmet = order.wishes.filter(wish => not wish.is_granted(shop.sheet))
   for wish in order.wishes {
-    goal = if wish is :fine_edge(side, _) {
-      "Fine {edge_name(side)} edge"
-    } else {
-      "Largest crystal"
-    }
-
-    progress = wish.progress(sheet)
-    style = Style { color: if wish.is_granted(sheet) { :green } else { :usual } }
-    ui.label("{goal} {progress}%", style: style)
-    ui.row(gap: 1, () => {
-      ui.progress_bar(min(progress, wish.target()), wish.target(), style: style)
-      ui.label("needs {wish.target()}%", style: style)
-    })
-
-    if wish is :giant(_) { crystal_holder_line(game.shop) }
+    card += wish_lines(shop.sheet, wish, is_met: not unmet.has(wish))
   }
 
   if verdict is :too_hot {
-    ui.label("Hottest spot {game.shop.temperatures.hottest()}°C")
+    card.push(:label("Hottest spot {shop.temperatures.hottest()}°C", plain))
   }
 
-  next_wish = order.wishes.first_where(wish => not wish.is_granted(sheet)) else order.wishes[0]
-  ui.text(advice(verdict, next_wish, next_wish.is_in_pieces(sheet)), style: Style {
-    color: :cyan,
-    bold: verdict is :accepted,
-  })
+  next_wish = unmet.first() else order.wishes[0]
+  words = advice(verdict, next_wish, next_wish.is_in_pieces(shop.sheet))
+  card.push(:paragraph(words, Style { color: :cyan, bold: verdict is :accepted }))
+  card
 }
 
-fn crystal_holder_line(shop: Workshop) {
-  id = pieces.holder_of_largest(shop.sheet.cells) else return ui.label("Held by nobody")
-  ui.row(gap: 1, () => {
-    ui.label("Held by")
-    name_tag(shop.town, id)
-  })
+fn wish_lines(sheet: Sheet, wish: Wish, is_met: Bool) -> List<Line> {
+  progress = wish.progress(sheet)
+  style = Style { color: if is_met { :green } else { :usual } }
+  bar = Line.bar(progress, wish.target(), style)
+  match wish {
+    :fine_edge(side, _) => [:label("Fine {edge_name(side)} edge {progress}%", style), bar]
+    :giant(_) => [:label("Largest crystal {progress}%", style), bar, holder_line(sheet)]
+  }
+}
+
+fn holder_line(sheet: Sheet) -> Line {
+  id = pieces.holder_of_largest(sheet.cells) else return :label("Held by nobody", plain)
+  :held_by(id)
+}
+
+fn master_card() -> Card {
+  words = "Every commission has been delivered. The city is yours to play with. Press e for its petitions."
+  [:label("Master of the guild", heading), :paragraph(words, plain)]
 }

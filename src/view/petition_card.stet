@@ -12,7 +12,8 @@ fn petition_warning(shop: Workshop, attempt: Attempt) -> Text? {
   hindrance_text(try petitions.hindrance(attempt.petition.kind, shop.furnace, shop.jet))
 }
 
-fn petition_card(shop: Workshop, attempt: Attempt) {
+fn petition_card(shop: Workshop) -> Card {
+  attempt = shop.docket.open else return []
   petition = attempt.petition
   progress = match petition.kind {
     :shelter | :wall if attempt.is_too_late() => "it's too late"
@@ -20,41 +21,32 @@ fn petition_card(shop: Workshop, attempt: Attempt) {
     :ambition => "be the largest"
   }
 
-  ui.label("{petition.kind.title}: {progress}", style: heading)
+  var card: Card = [:label("{petition.kind.title}: {progress}", heading)]
   if petition_warning(shop, attempt) is some(warning) {
-    ui.label(warning, style: Style { color: :cyan, bold: true })
+    card.push(:label(warning, Style { color: :cyan, bold: true }))
   }
 
-  for id in petition.citizens { area_line(shop, id) }
+  for id in petition.citizens { card.push(:name_and_area(id)) }
   if petition.kind is :ambition and petition.largest_rival(shop.sheet) is some(rival) {
-    ui.label("Largest rival")
-    area_line(shop, rival)
+    card += [:label("Largest rival", plain), :name_and_area(rival)]
   }
 
-  ui.label("{town.days(attempt.days_left())} left")
-  ui.label("{attempt.spare_impurities(shop.sheet).with_noun("impurity", "impurities")} to spare")
+  spare = attempt.spare_impurities(shop.sheet).with_noun("impurity", "impurities")
+  card.push(:label("{town.days(attempt.days_left())} left", plain))
+  card.push(:label("{spare} to spare", plain))
+  card
 }
 
-fn petition_notice(notice: Notice) {
+fn notice_card(shop: Workshop) -> Card {
+  notice = shop.docket.notice else return []
   title = notice.petition.kind.title
   reason = match notice.outcome {
-    :granted => return ui.label("{title} was granted", style: petition_news)
+    :granted => return [:label("{title} was granted", petition_news)]
     :lost(_) => "a citizen was lost"
     :too_many_impurities => "too many impurities"
     :out_of_time => "it ran out of time"
     :given_up => "it was given up"
   }
 
-  ui.label("{title} failed:", style: petition_news)
-  ui.label(reason, style: petition_news)
-}
-
-fn area_line(shop: Workshop, id: GrainId) {
-  // The longest names leave room for a large area, but not for its unit.
-  area = shop.sheet.area(id)
-  has_room = "■ {shop.town.name(id)} {cells(area)}".char_count() <= sidebar_width
-  ui.row(gap: 1, () => {
-    name_tag(shop.town, id)
-    ui.label(if has_room { cells(area) } else { area.with_commas() }, style: muted)
-  })
+  [:label("{title} failed:", petition_news), :label(reason, petition_news)]
 }

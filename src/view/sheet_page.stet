@@ -1,7 +1,6 @@
 // The main page: the picture of the sheet, the sidebar beside it and the news below.
 part of view
 
-const sidebar_width = 27
 const news_rows = 3
 
 // The rows that a commission, a petition's card or notice, and what's under the hand need together,
@@ -37,7 +36,7 @@ fn sheet_page(game: App, has_color: Bool) {
         if has_free_row and offer is some(action) { key_hint("u", action) }
       })
 
-      ui.column(width: :fill, () => sidebar(game, shows_oldest))
+      ui.column(width: :fill, () => Sidebar.new(game).draw(game.shop, shows_oldest))
     })
 
     ui.column(height: :fixed(news_shown), () => {
@@ -76,27 +75,4 @@ fn take_back_offer(shop: Workshop) -> Text? {
   if count == 0 { return none }
   if count == latest.owners.size { return "take back the pinch" }
   "take back {count} of the pinch's {latest.owners.size} impurities"
-}
-
-fn sidebar(game: App, shows_oldest: Bool) {
-  commission_card(game)
-  ui.spacer()
-
-  shop = game.shop
-  if shop.docket.open is some(attempt) { petition_card(shop, attempt) }
-  if shop.docket.notice is some(notice) { petition_notice(notice) }
-  degrees = shop.temperatures.at(shop.hand)
-  ui.label("Here: {degrees}°C{if growth.is_cold(degrees) { ", cold" } else { "" }}", style: heading)
-  citizen_card(shop, shop.sheet.grain_at(shop.hand), absent: "An impurity")
-  if not shows_oldest { return }
-  ui.label("Oldest survivor", style: heading)
-  citizen_card(shop, shop.town.oldest(), absent: "Nobody")
-}
-
-fn citizen_card(shop: Workshop, grain: GrainId?, absent: Str) {
-  ui.column(height: :fixed(2), () => {
-    id = grain else return ui.label(absent)
-    name_tag(shop.town, id)
-    ui.label("  {cells(shop.sheet.area(id))}, {town.days(shop.town.age(id))}", style: muted)
-  })
 }
