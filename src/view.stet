@@ -1,6 +1,6 @@
 // What the screen shows, and what each key does. This file puts the screen together, and has what
 // its parts share.
-part view/sheet_page, view/sidebar, view/commission_card, view/petition_card
+part view/sheet_page, view/layout, view/sidebar, view/commission_card, view/petition_card
 part view/pages, view/petitions_page, view/keys, view/questions
 
 import extra/term_ui as ui

@@ -17,6 +17,16 @@ type Line =
 
 type Card = List<Line>
 
+// This goes by `sidebar_width` even if the sidebar is given more, so that what gives way to a card
+// doesn't depend on the terminal's width.
+fn rows_of(card: Card) -> Int {
+  card.sum(line => match line {
+    :label(_, _) | :bar(_, _, _) | :held_by(_) | :name_and_area(_) => 1
+    :paragraph(text, _) => tui.wrap([Run { text }], sidebar_width).size
+    :citizen(_, _) => citizen_rows
+  })
+}
+
 // From top to bottom. A card is empty if there's nothing for it to show.
 data Sidebar { commission: Card, petition: Card, notice: Card, under_hand: Card, oldest: Card }
 
