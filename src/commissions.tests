@@ -78,7 +78,7 @@ fn verdict_on(piece: Str, sheet: Sheet) -> Verdict {
 }
 
 fn card_for(piece: Str, sheet: Sheet) -> Text {
-  screens.card_text(app.with_cold_sheet(sheet, place_in_book(piece)))
+  screens.commission_text(app.with_cold_sheet(sheet, place_in_book(piece)))
 }
 
 fn accepts(piece: Str, sheet: Sheet) -> Bool { verdict_on(piece, sheet) is :accepted }
@@ -228,7 +228,7 @@ test "at 80 by 24, both cards show in full under each of the chisel's advices" {
     game.advance()
   }
 
-  expect screens.card_text(game).contains(advice)
+  expect screens.commission_text(game).contains(advice)
   screens.check_commission(game)
   screens.check_petition(game)
 }

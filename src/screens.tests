@@ -21,9 +21,24 @@ fn sidebar_of(frame: Frame, rows: Size = 18) -> List<Text> {
   })
 }
 
-pub fn card_text(game: App) -> Text { sidebar_of(frame_of(game))[..12].join(" ") }
+// The lines of the cards above what's under the hand. A card that isn't on the screen has none.
+data Cards { commission: List<Text>, petition: List<Text> = [], notice: List<Text> = [] }
 
-pub fn sidebar_text(game: App) -> Text { sidebar_of(frame_of(game)).join(" ") }
+fn cards_of(frame: Frame) -> Cards {
+  sidebar = sidebar_of(frame, rows: 21)
+  end = sidebar.find_where(line => line.starts_with("Here: "))
+    else panic("what's under the hand shows")
+  titles = ["Shelter", "Wall", "Ambition"]
+  start = sidebar[..end].find_where(line => titles.any(title => line.starts_with(title))) else end
+  (commission, rest) = (sidebar[..start], sidebar[start..end])
+  is_open = titles.any(title => sidebar[start].starts_with("{title}: "))
+  if is_open { Cards { commission, petition: rest } } else { Cards { commission, notice: rest } }
+}
+
+// Each of these gives one card's words, as one line.
+pub fn commission_text(game: App) -> Text { cards_of(frame_of(game)).commission.join(" ").trim() }
+pub fn petition_text(game: App) -> Text { cards_of(frame_of(game)).petition.join(" ") }
+pub fn notice_text(game: App) -> Text { cards_of(frame_of(game)).notice.join(" ") }
 
 fn count_areas(sheet: Sheet) -> Map<Int, Int> {
   var areas = Map<Int, Int>()
@@ -104,7 +119,7 @@ fn Goal.percent(self, sheet: Sheet) -> Int {
 
 pub fn check_commission(game: App) {
   frame = frame_of(game)
-  card = sidebar_of(frame)
+  card = cards_of(frame).commission
   sheet = game.shop.sheet
   (piece, goals) = orders.get(game.delivered) else {
     expect card[0] == "Master of the guild"
@@ -129,9 +144,7 @@ pub fn check_commission(game: App) {
     line += 1
   }
 
-  end = card.find_where(text => text.starts_with("Shelter: ") or notice_of(game).first() == text)
-    else if game.shop.docket.open is none { 12 } else { 11 }
-  advice = card[line..end].join(" ").trim()
+  advice = card[line..].join(" ").trim()
   expect advice.starts_with(expected) and advice.ends_with(".")
   check_dots(frame, sheet, goals.map(((goal, _)) => goal))
 }

@@ -38,9 +38,11 @@ fn Player.area_of(self, name: Str) -> Int {
   shop.sheet.areas.keys().filter(id => shop.town.name(id) == name).sum(id => shop.sheet.area(id))
 }
 
-fn Player.card_says(self, advice: Str) -> Bool { screens.card_text(@game).contains(advice) }
+fn Player.commission_says(self, advice: Str) -> Bool {
+  screens.commission_text(@game).contains(advice)
+}
 
-fn Player.petition_says(self, words: Str) -> Bool { screens.sidebar_text(@game).contains(words) }
+fn Player.petition_says(self, words: Str) -> Bool { screens.petition_text(@game).contains(words) }
 
 fn screen_after(keys: Str) -> Text {
   var player = Player {}

@@ -73,17 +73,17 @@ test "the card doesn't advise u if too little of the pinch would go back" {
   var player = with_buried_edge(3, 27)
   screen = player.press("")
   expect screen.contains(", 117 impurities") and screen.contains("u take back 1 of the pinch's 2 ")
-  expect not player.card_says(take_it_back) and player.card_says(too_little)
-  expect player.press("u").contains(", 116 impurities") and player.card_says(spoiled)
+  expect not player.commission_says(take_it_back) and player.commission_says(too_little)
+  expect player.press("u").contains(", 116 impurities") and player.commission_says(spoiled)
 }
 
 test "nor if none of it would, and then the knife is spoiled after 5 days" {
   var player = with_buried_edge(2, 25)
   screen = player.press("p")
   expect screen.contains(", 115 impurities") and not screen.contains("u take back")
-  expect not player.card_says(take_it_back) and player.card_says(too_little)
+  expect not player.commission_says(take_it_back) and player.commission_says(too_little)
   player.wait(5)
-  expect player.card_says(spoiled)
+  expect player.commission_says(spoiled)
 }
 
 test "the card advises u if enough of the pinch would go back, even if that isn't all" {
@@ -93,8 +93,9 @@ test "the card advises u if enough of the pinch would go back, even if that isn'
   var player = with_buried_edge(seed, pinches)
   screen = player.press("")
   expect screen.contains(", {before} impurities") and screen.contains(line)
-  expect player.card_says(take_it_back)
-  expect player.press("u").contains(", {after} impurities") and player.card_says("Hammer along")
+  expect player.commission_says(take_it_back)
+  expect player.press("u").contains(", {after} impurities")
+    and player.commission_says("Hammer along")
 }
 
 test "as the pinch that blocks the knife ages, the card advises u exactly when u would save it" (
@@ -116,7 +117,7 @@ test "as the pinch that blocks the knife ages, the card advises u exactly when u
   for _ in 0..=5 {
     var obedient = copy player
     _ = obedient.press("u")
-    expect player.card_says(take_it_back) == has_room_for_knife(obedient.game.shop)
+    expect player.commission_says(take_it_back) == has_room_for_knife(obedient.game.shop)
     screens.check_commission(player.game)
     helpers.pass_days(edit player.game.shop, 1)
   }

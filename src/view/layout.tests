@@ -151,7 +151,7 @@ test "beside any advice on the chisel, Shelter's card shows in full when it's to
 
   for keys in ["", "exe"] {
     screen = player.press(keys)
-    expect player.card_says(words) and screen.contains("u take back")
+    expect player.commission_says(words) and screen.contains("u take back")
     expect screen.contains("arrows move") and screen.contains("q quit")
     expect screen.lines()[..19].all(line => not line.contains("…"))
     screens.check_commission(player.game)

@@ -7,16 +7,7 @@ type Endured = Int where 0 <= it < 1800
 type Idle = Int where 0 <= it < 3600
 
 // The notice's words, or "" if there's none.
-fn Player.notice(self) -> Text {
-  card = screens.card_text(@game)
-  for kind in Kind.all {
-    for start in ["{kind.title} failed:", "{kind.title} was granted"] {
-      if card.find_bytes(start) is some(at) { return card[at..] }
-    }
-  }
-
-  ""
-}
+fn Player.notice(self) -> Text { screens.notice_text(@game) }
 
 test "a petition's card starts at 0 of 30 days, with 60 left and 24 impurities to spare" {
   screen = screen_after("pe1")
