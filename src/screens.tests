@@ -409,12 +409,34 @@ fn check_census(game: App) {
   expect page_lines(game, :census, expected.size) == expected + [""]
 }
 
+// Each line takes as many words as fit.
+fn wrapped(text: Str, columns: Size) -> List<Text> {
+  var lines = List<Text>()
+  for word in text.split(' ') {
+    if lines.last() is some(line) and line.size + 1 + word.size <= columns {
+      lines[lines.size - 1] += " {word}"
+    } else {
+      lines.push(word)
+    }
+  }
+
+  lines
+}
+
+fn cut_off(text: Str, columns: Size) -> Text {
+  if text.size <= columns { "{text}" } else { "{text.first_bytes(columns - 1)}…" }
+}
+
+// The news cuts off a long entry. The chronicle's page wraps it, in the 77 columns that its frame
+// and its scroll bar leave.
 fn check_chronicle(game: App) {
   town = game.shop.town
-  expected = town.chronicle.map(entry => "Day {entry.day} {town.tell(entry.event)}")
+  entries = town.chronicle.map(entry => "Day {entry.day}  {town.tell(entry.event)}")
+  expected = entries.flat_map(entry => wrapped(entry, 77)).map(line => line.replace("  ", " "))
   expect page_lines(game, :chronicle, expected.size) == expected + [""]
 
-  news = frame_of(game).text().lines()[19..22].map(line => line.replace("  ", " "))
   offer = offer_of(game.shop)
-  expect news.filter(line => not line.is_empty()) == offer + expected.last_items(3 - offer.size)
+  news = entries.last_items(3 - offer.size).map(entry => cut_off(entry, 80))
+  shown = frame_of(game).text().lines()[19..22].map(line => "{line}")
+  expect shown.filter(line => not line.is_empty()) == offer + news
 }

@@ -1,4 +1,5 @@
 import /src/helpers
+import /src/screens
 
 type Columns = Int where 30 <= it <= 100
 
@@ -21,6 +22,7 @@ test "the news cuts off a long entry, and the chronicle's page wraps it" {
   var player = Player {}
   expect player.press("pe1exe").lines()[21]
     == "Day 1  Shelter fails, as it is given up. It was for Peg Anvil, Teo Bellows and …"
+  screens.check_town(player.game)
 
   page = player.press("\t").lines()[2..22].map(line => prose(line))
   expect player.game.shop.town.chronicle.size == 4
