@@ -209,30 +209,6 @@ fn chisel_with_shelter(take sheet: Sheet) -> App {
   game
 }
 
-test "at 80 by 24, both cards show in full under each of the chisel's advices" {
-  finished = shattered(Sheet.single_crystal(), columns(48, 51))
-  var walled = Sheet.single_crystal()
-  for spot in columns(24, 24) { walled.add_impurity(spot) }
-  (sheet, advice) = each(
-    (Sheet.single_crystal(), "Hammer along the edge, and keep it gently warm."),
-    (shattered(cut_by(columns(24, 47)), columns(48, 51)), "or hammer its rivals."),
-    (shattered(cut_by(columns(24, 24)), columns(48, 51)), "to join it up."),
-    (walled, "for a new sheet."),
-    (finished, "cool the hot spots."),
-    (finished, "Ready! Press Enter to deliver it."),
-  )
-
-  var game = chisel_with_shelter(sheet)
-  if advice.contains("hot spots") {
-    game.shop.toggle_jet(:torch)
-    game.advance()
-  }
-
-  expect screens.commission_text(game).contains(advice)
-  screens.check_commission(game)
-  screens.check_petition(game)
-}
-
 test "delivering the chisel leaves Shelter open" {
   var game = chisel_with_shelter(shattered(Sheet.single_crystal(), columns(48, 51)))
   before = copy game.shop.docket

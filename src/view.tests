@@ -6,7 +6,7 @@ import ./screens
 const offer = "u take back the pinch"
 const take_it_back = "unless the latest pinch is taken back."
 const too_little = "Too little of the pinch can go back for now."
-const spoiled = "Too many impurities to finish this."
+const spoiled = "Too many impurities to finish this. Press n for a new sheet."
 const too_late = "it's too late Press e, then x, to give up"
 
 // A Session runs the view with no terminal.

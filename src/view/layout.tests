@@ -21,19 +21,71 @@ fn finished_chisel() -> sheet.Sheet {
   metal
 }
 
-// The chisel can spare 453 impurities.
-fn chisel_with_impurities(count: Size) -> sheet.Sheet {
-  var metal = finished_chisel()
-  for spot in helpers.spots_where(spot => spot % 52 < 48).last_items(count) {
-    metal.add_impurity(spot)
-  }
+// The chisel can spare 453 of these cells.
+fn outside_the_edge(count: Size) -> List<grid.Spot> {
+  helpers.spots_where(spot => spot % 52 < 48).last_items(count)
+}
 
+fn chisel_with_impurities(spots: [grid.Spot]) -> Sheet {
+  var metal = finished_chisel()
+  for spot in spots { metal.add_impurity(spot) }
   metal
 }
 
 fn with_grain(take metal: sheet.Sheet, spots: [grid.Spot]) -> sheet.Sheet {
   helpers.plant_grain(edit metal, spots)
   metal
+}
+
+// The game is paused on a sheet that's cold, but for any hot spot under the hand.
+fn paused_on(metal: Sheet, delivered: Size, has_hot_spot: Bool) -> Player {
+  var player = Player { game: app.with_cold_sheet(metal, delivered) }
+  _ = player.press("p")
+  if has_hot_spot {
+    _ = player.press("t")
+    for _ in 0..10 { player.game.shop.step() }
+    _ = player.press("t")
+  }
+
+  player
+}
+
+// The chisel has the longest of the commissions' cards. These are the ways to each advice on it.
+table Chisel     | needs_pinch: Bool | advice: Str {
+  ready          | false             | "Ready! Press Enter to deliver it."
+  too_hot        | false             | "Now make it all cold. Turn off the torch and furnace, and cool the hot spots."
+  coarse         | false             | "Hammer along the edge, and keep it gently warm."
+  cut            | false             | "The crystal has to be in one piece. Torch the gaps to join it up."
+  small          | false             | "Torch a big grain's border, or hammer its rivals."
+  buried         | false             | spoiled
+  walled         | false             | spoiled
+  saved_by_u     | true              | take_it_back
+  not_saved_by_u | true              | too_little
+}
+
+fn Chisel.player(self) -> Player {
+  metal = match self {
+    :ready | :too_hot => finished_chisel()
+    :coarse => helpers.with_areas([21, 21, 21])
+    :cut => with_grain(finished_chisel(), helpers.spots_where(spot => spot % 52 == 30))
+    :small => with_grain(finished_chisel(), helpers.spots_where(spot => 30 <= spot % 52 < 48))
+    :buried => chisel_with_impurities(outside_the_edge(454))
+    :walled => chisel_with_impurities(helpers.spots_where(spot => spot % 52 == 24))
+    :saved_by_u => chisel_with_impurities(outside_the_edge(453))
+    :not_saved_by_u =>
+      with_grain(chisel_with_impurities(outside_the_edge(453)), [first_landing()[0], 4 * 52])
+  }
+
+  paused_on(metal, delivered: 4, has_hot_spot: self is :too_hot)
+}
+
+// The commission's card, the petition's or its notice, what's under the hand and the keys all show.
+fn Player.check_nothing_is_cut_off(edit self, has_notice: Bool) {
+  screens.check_commission(@game)
+  if has_notice { screens.check_notice(@game) } else { screens.check_petition(@game) }
+  screen = @press("")
+  expect screen.contains("arrows move") and screen.contains("q quit")
+  expect screen.lines()[..21].all(line => not line.contains("…"))
 }
 
 test "the oldest survivor and the older news give way to a petition only on a short screen" {
@@ -66,14 +118,9 @@ test "as a card gains lines, the oldest survivor gives way, and then the news, a
 
 test "the longest cards take a row from the oldest survivor or the news, and fit any size" {
   (columns, rows) = each((80, 24), (80, 25), (80, 29), (80, 30), (200, 24), (80, 3), (1, 1))
-  var player = Player {
-    game: app.with_cold_sheet(finished_chisel(), 4),
-    session: ui.Session.new((columns, rows)),
-  }
-
-  _ = player.press("t")
-  for _ in 0..10 { player.game.shop.step() }
-  screen = player.press("tpfe1i")
+  var player = Chisel.too_hot.player()
+  player.session.resize((columns, rows))
+  screen = player.press("fe1i")
   if rows < 24 { return }
   for part in ["Hottest spot", "spots.", "The furnace isn't hot", " cells, 0 days", offer] {
     expect screen.contains(part)
@@ -85,77 +132,40 @@ test "the longest cards take a row from the oldest survivor or the news, and fit
 
 test "beside the chisel that's too hot, a failure's notice takes the oldest survivor's place at 24 rows" {
   rows = each(24, 25)
-  var player = Player {
-    game: app.with_cold_sheet(finished_chisel(), 4),
-    session: ui.Session.new((80, rows)),
-  }
-
-  _ = player.press("t")
-  for _ in 0..10 { player.game.shop.step() }
-  screen = player.press("tpe1exe")
+  var player = Chisel.too_hot.player()
+  player.session.resize((80, rows))
+  screen = player.press("e1exe")
   expect ["Hottest spot", "Shelter failed:", "it was given up"].all(part => screen.contains(part))
   expect screen.lines().count(line => line.starts_with("Day ")) == 3
   expect not screen.contains("take back") and screen.contains("Oldest survivor") == (rows == 25)
 }
 
-test "both cards, what's under the hand, the offer and every key show in full at 80 by 24" {
-  delivered = each(0..=6)
-  var player = Player { game: app.with_cold_sheet(finished_chisel(), delivered) }
-  _ = player.press("t")
-  for _ in 0..each(0, 10) { player.game.shop.step() }
-  screen = player.press("tp" + each("f", "ff") + "e" + each("1", "2", "3") + "i")
-  screens.check_commission(player.game)
-  screens.check_petition(player.game)
-  expect screen.contains(offer) and screen.contains("arrows move") and screen.contains("q quit")
-  expect screen.lines()[..21].all(line => not line.contains("…"))
+test "at 80 by 24, each commission shows in full with the offer, beside each petition or a notice" {
+  var player = paused_on(finished_chisel(), delivered: each(0..=6), has_hot_spot: each(false, true))
+  keys = each("fe1", "fe2", "fe3", "ffe1", "ffe2", "ffe3", "e1exe")
+  expect player.press(keys + "i").contains(offer)
+  player.check_nothing_is_cut_off(has_notice: keys.contains("x"))
 }
 
-test "the commission's card, a notice, what's under the hand and the offer show in full at 80 by 24" {
-  var player = Player { game: app.with_cold_sheet(finished_chisel(), each(0..=6)) }
-  _ = player.press("t")
-  for _ in 0..each(0, 10) { player.game.shop.step() }
-  screen = player.press("tpe1exei")
-  screens.check_commission(player.game)
-  screens.check_notice(player.game)
-  expect screen.contains(offer) and screen.contains("arrows move") and screen.contains("q quit")
-  expect screen.lines()[..21].all(line => not line.contains("…"))
-}
-
-test "beside any advice on the chisel, Shelter's card shows in full when it's too late, and so does its notice" {
+test "at 80 by 24, each advice on the chisel shows in full beside Shelter's card, and its notice" {
   set_time_limit(120s)
-  (words, metal) = match each(0..8) {
-    0 => ("Ready!", finished_chisel())
-    1 => ("Now make it all cold.", finished_chisel())
-    2 => (spoiled, chisel_with_impurities(454))
-    3 => (take_it_back, chisel_with_impurities(453))
-    4 => (too_little, with_grain(chisel_with_impurities(453), [first_landing()[0], 4 * 52]))
-    5 => ("Hammer along", helpers.with_areas([21, 21, 21]))
-    6 => ("one piece", with_grain(finished_chisel(), helpers.spots_where(spot => spot % 52 == 30)))
-    else => (
-      "Torch a big",
-      with_grain(finished_chisel(), helpers.spots_where(spot => 30 <= spot % 52 < 48)),
-    )
-  }
+  chisel = each(Chisel.all)
+  (steps_run, furnace_keys, is_pinched, words) = each(
+    (0, "", chisel.needs_pinch, "0 of 30 days The furnace isn't hot"),
+    (1801, "", true, too_late),
+    (1801, "ff", true, too_late),
+  )
 
-  var player = Player { game: app.with_cold_sheet(metal, 4) }
-  if words.starts_with("Now") {
-    _ = player.press("t")
-    for _ in 0..10 { player.game.shop.step() }
-  }
-
+  var player = chisel.player()
   shelter = Petition { kind: :shelter, citizens: player.game.shop.sheet.ranking()[1..4] }
-  player.game.shop = workshop.with_petition(player.game.shop, shelter, steps_run: 1801)
-  _ = player.press(each("pi", "pffi"))
-  expect player.petition_says("Shelter: {too_late}")
-  screens.check_petition(player.game)
+  player.game.shop = workshop.with_petition(player.game.shop, shelter, steps_run)
+  _ = player.press(furnace_keys)
+  if is_pinched { _ = player.press("i") }
+  expect player.petition_says("Shelter: {words}")
 
   for keys in ["", "exe"] {
-    screen = player.press(keys)
-    expect player.commission_says(words) and screen.contains("u take back")
-    expect screen.contains("arrows move") and screen.contains("q quit")
-    expect screen.lines()[..19].all(line => not line.contains("…"))
-    screens.check_commission(player.game)
+    expect player.press(keys).contains("u take back") == is_pinched
+    expect player.commission_says(chisel.advice)
+    player.check_nothing_is_cut_off(has_notice: keys.contains("x"))
   }
-
-  screens.check_notice(player.game)
 }
