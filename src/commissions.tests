@@ -1,6 +1,9 @@
 import random
 import ./app { App }
-import ./helpers { Stroke, painted, plant_grain, spots_where }
+import ./helpers {
+  Stroke, add_impurities, finished_chisel, in_columns, painted, plant_grain, spots_from,
+  spots_where, with_grain, with_impurities,
+}
 import ./screens
 
 // Plants grains of 4 rows by `columns` along the bottom, from the left.
@@ -48,16 +51,12 @@ test "nobody accepts a sheet that's unworked, or all impurities" {
   var rng = random.new(each(0..20))
   var sheet = Sheet.cast(48, edit rng)
   expect order_book.all(order => order.judge(sheet, Heat.new(20)) is :unfinished)
-  for spot in 0..cell_count { sheet.add_impurity(spot) }
+  add_impurities(edit sheet, grid.spots())
   expect order_book.all(order => order.judge(sheet, Heat.new(20)) is :spoiled)
 }
 
 // Grain 0 has the last `area` cells, and impurities have the rest.
-fn with_giant(area: Size) -> Sheet {
-  var sheet = Sheet.single_crystal()
-  for spot in 0..cell_count - area { sheet.add_impurity(spot) }
-  sheet
-}
+fn with_giant(area: Size) -> Sheet { with_impurities(top(cell_count - area)) }
 
 // Makes a grain of each of these cells.
 fn shattered(take sheet: Sheet, spots: [Spot]) -> Sheet {
@@ -126,24 +125,15 @@ test "an order is spoiled by the first impurity that it can't spare" {
   expect verdict_on(piece, sheet) is :spoiled
 }
 
-fn columns(first: Int, last: Int) -> List<Spot> { spots_where(spot => first <= spot % 52 <= last) }
-
 // A band from top to bottom, whose halves meet only at a corner. So do the two sides of it.
 fn stepped_band() -> List<Spot> {
   spots_where(spot => spot % 52 == if spot / 52 <= 17 { 26 } else { 27 })
 }
 
-// Grain 1 has these cells, and grain 0 has the rest.
-fn cut_by(spots: [Spot]) -> Sheet {
-  var sheet = Sheet.single_crystal()
-  plant_grain(edit sheet, spots)
-  sheet
-}
-
 fn crystal_percent(sheet: Sheet) -> Int { Wish.giant(1).progress(sheet) }
 
 test "a crystal that's cut in two counts as its larger piece, until one cell joins them" {
-  var sheet = cut_by(columns(26, 26))
+  var sheet = with_grain(in_columns(26, 26))
   expect sheet.area(0) == 1836 and crystal_percent(sheet) == 50
   expect accepts("gem", sheet) and verdict_on("turbine", sheet) is :unfinished
 
@@ -152,7 +142,7 @@ test "a crystal that's cut in two counts as its larger piece, until one cell joi
 }
 
 test "the card asks for one piece, though a cut grain is still one citizen" {
-  sheet = cut_by(columns(26, 26))
+  sheet = with_grain(in_columns(26, 26))
   expect card_for("gem", sheet).contains(each("crystal 50%", "needs 40%", "Ready!"))
   expect card_for("turbine", sheet).contains(each("crystal 50%", "needs 75%"))
   expect card_for("turbine", sheet).contains("has to be in one piece")
@@ -160,34 +150,34 @@ test "the card asks for one piece, though a cut grain is still one citizen" {
 }
 
 test "it asks for one piece only once a citizen has enough cells in all" {
-  expect card_for("turbine", cut_by(columns(20, 32))).contains("one piece")  // 1,404 cells
-  expect card_for("turbine", cut_by(columns(20, 32) + top(1))).contains("Torch a big grain")
+  expect card_for("turbine", with_grain(in_columns(20, 32))).contains("one piece")  // 1,404 cells
+  expect card_for("turbine", with_grain(in_columns(20, 32) + top(1))).contains("Torch a big grain")
 }
 
 test "a shared corner doesn't join two pieces" {
-  sheet = cut_by(stepped_band())
+  sheet = with_grain(stepped_band())
   expect crystal_percent(sheet) == 50 and verdict_on("turbine", sheet) is :unfinished
 }
 
 test "the largest piece counts, even if another citizen is larger" {
-  var sheet = cut_by(columns(15, 35))
-  for spot in 15..=21 { sheet.add_impurity(spot) }
+  var sheet = with_grain(in_columns(15, 35))
+  add_impurities(edit sheet, spots_from(15, 7))
   expect crystal_percent(sheet) == 40 and accepts("gem", sheet)
   sheet.add_impurity(22)
   expect crystal_percent(sheet) == 39 and verdict_on("gem", sheet) is :unfinished
 }
 
 test "the card says whose the largest piece is, even if another citizen is larger" {
-  expect card_for("gem", cut_by(columns(15, 35))).contains("Held by ■ Bram Anvil")
+  expect card_for("gem", with_grain(in_columns(15, 35))).contains("Held by ■ Bram Anvil")
 }
 
 test "of two equal pieces, the elder's is the largest, wherever it lies" {
-  sheet = cut_by(each(columns(0, 25), columns(26, 51)))
+  sheet = with_grain(each(in_columns(0, 25), in_columns(26, 51)))
   expect card_for("gem", sheet).contains("Held by ■ Ada Ferrite")
 }
 
 test "the chisel is refused if its edge is fine but its crystal is cut" {
-  sheet = shattered(cut_by(columns(24, 24)), columns(48, 51))
+  sheet = shattered(with_grain(in_columns(24, 24)), in_columns(48, 51))
   expect order_book[4].wishes.map(wish => wish.progress(sheet)) == [100, 46]
   expect verdict_on("chisel", sheet) is :unfinished
   expect card_for("chisel", sheet)
@@ -195,22 +185,12 @@ test "the chisel is refused if its edge is fine but its crystal is cut" {
 }
 
 test "the chisel's coarse edge gets the advice before its cut crystal" {
-  expect card_for("chisel", cut_by(columns(24, 24))).contains("Hammer along the edge")
-}
-
-// Adds four small citizens, so that there are enough to ask for Shelter, and accepts it.
-fn chisel_with_shelter(take sheet: Sheet) -> App {
-  for row in 0..4 {
-    plant_grain(edit sheet, columns(0, 20).filter(spot => spot / 52 == row))
-  }
-
-  var game = app.with_cold_sheet(sheet, place_in_book("chisel"))
-  game.shop.accept_petition(:shelter)
-  game
+  expect card_for("chisel", with_grain(in_columns(24, 24))).contains("Hammer along the edge")
 }
 
 test "delivering the chisel leaves Shelter open" {
-  var game = chisel_with_shelter(shattered(Sheet.single_crystal(), columns(48, 51)))
+  var game = app.with_cold_sheet(finished_chisel(), place_in_book("chisel"))
+  game.shop.accept_petition(:shelter)
   before = copy game.shop.docket
   game.deliver()
   expect game.delivered == 5 and game.shop.docket == before
@@ -218,8 +198,8 @@ test "delivering the chisel leaves Shelter open" {
 }
 
 test "a grain of two small pieces is fine only if its whole area is" {
-  expect is_fine(cut_by(top(10) + bottom(10)), 0)
-  expect not is_fine(cut_by(top(15) + bottom(15)), 0)
+  expect is_fine(with_grain(top(10) + bottom(10)), 0)
+  expect not is_fine(with_grain(top(15) + bottom(15)), 0)
 }
 
 test "however a sheet is cut up, its crystal is its largest piece" (strokes: [Stroke; 8]) {
@@ -237,9 +217,7 @@ test "however a sheet is cut up, the card is true of it" (strokes: [Stroke; 8], 
 
 fn founders_with_impurities(spots: [Spot]) -> Sheet {
   var rng = random.new(1)
-  var sheet = Sheet.cast(48, edit rng)
-  for spot in spots { sheet.add_impurity(spot) }
-  sheet
+  with_impurities(spots, on: Sheet.cast(48, edit rng))
 }
 
 fn spoiled_by(impurities: [Spot]) -> List<Str> {
@@ -250,13 +228,13 @@ fn spoiled_by(impurities: [Spot]) -> List<Str> {
 }
 
 test "a wall down the middle spoils every crystal of over half the sheet, unless it has a gap" {
-  expect spoiled_by(each(columns(26, 26), stepped_band())) == ["turbine", "chisel", "mirror"]
+  expect spoiled_by(each(in_columns(26, 26), stepped_band())) == ["turbine", "chisel", "mirror"]
   gap = each(0, 17, 35)
-  expect spoiled_by(columns(26, 26).filter(spot => spot / 52 != gap)).is_empty()
+  expect spoiled_by(in_columns(26, 26).filter(spot => spot / 52 != gap)).is_empty()
 }
 
 test "the gem is spoiled once no stretch of metal has 749 cells" {
-  walls = columns(21, 21) + columns(42, 42)
+  walls = in_columns(21, 21) + in_columns(42, 42)
   expect not spoiled_by(walls + top(7)).has("gem")
   expect spoiled_by(walls + top(8)).has("gem")
 }

@@ -1,4 +1,4 @@
-import ./helpers { plant_grain, spots_where }
+import ./helpers { add_impurities, plant_grain, spots_where, with_grain }
 
 // Measures all the borders from scratch: 3 for each shared side and 2 for each shared corner.
 fn border_length(sheet: Sheet) -> Int {
@@ -74,8 +74,7 @@ test "large grains absorb small ones" {
 }
 
 test "a lone grain shrinks away, unless impurities pin its border" {
-  var sheet = Sheet.single_crystal()
-  plant_grain(edit sheet, grid.disc(grid.middle, 5))
+  var sheet = with_grain(grid.disc(grid.middle, 5))
   expect annealed(sheet, 900, 1500).area(1) == 0
 
   rim = grid.disc(grid.middle, 5).filter(spot => grid.distance_squared(spot, grid.middle) > 20)
@@ -148,11 +147,8 @@ test "a cell's own heat sets its odds of moving, and no direction is favored" {
   side = each(Side.east, :south)
   firsts = spots_where(spot => grid.column(spot) % 4 == 0 and grid.row(spot) % 3 == 0)
   seconds = firsts.filter_map(spot => grid.neighbor(spot, side))
-  var sheet = Sheet.single_crystal()
-  plant_grain(edit sheet, seconds)
-  for spot in spots_where(spot => not firsts.has(spot) and not seconds.has(spot)) {
-    sheet.add_impurity(spot)
-  }
+  var sheet = with_grain(seconds)
+  add_impurities(edit sheet, spots_where(spot => not firsts.has(spot) and not seconds.has(spot)))
 
   // A pair gets half an offer in a step. Under the torch it takes them all, and at half that
   // warmth, a quarter. Either cell is as likely to be the one that moves.

@@ -5,16 +5,38 @@ import ./workshop { Workshop }
 
 pub fn spots_where(is_chosen: fn(Spot) -> Bool) -> List<Spot> { grid.spots().filter(is_chosen) }
 
+// Along the rows.
+pub fn spots_from(start: Spot, count: Size) -> List<Spot> { grid.spots()[start..start + count] }
+
+pub fn in_columns(first: Int, last: Int) -> List<Spot> {
+  spots_where(spot => first <= spot % 52 <= last)
+}
+
 pub fn plant_grain(edit sheet: Sheet, spots: [Spot]) {
   for spot in spots { sheet.hammer(spot) }
   sheet.give_birth(spots)
+}
+
+pub fn add_impurities(edit sheet: Sheet, spots: [Spot]) {
+  for spot in spots { sheet.add_impurity(spot) }
+}
+
+// These two start from a sheet that's all grain 0, unless they're given another.
+pub fn with_grain(spots: [Spot], take on: Sheet = Sheet.single_crystal()) -> Sheet {
+  plant_grain(edit on, spots)
+  on
+}
+
+pub fn with_impurities(spots: [Spot], take on: Sheet = Sheet.single_crystal()) -> Sheet {
+  add_impurities(edit on, spots)
+  on
 }
 
 // Grains 1, 2 and so on have these areas, along the rows from the top left. Grain 0 has the rest.
 pub fn with_areas(areas: [Int]) -> Sheet {
   var sheet = Sheet.single_crystal(), start = 0
   for area in areas {
-    plant_grain(edit sheet, spots_where(spot => start <= spot < start + area))
+    plant_grain(edit sheet, spots_from(start, area))
     start += area
   }
 
@@ -29,11 +51,18 @@ pub fn with_walled_citizens() -> Sheet {
     plant_grain(edit sheet, spots_where(spot => spot / 52 == row and spot % 52 < 21))
   }
 
-  for spot in spots_where(spot => spot / 52 < 6 and sheet.grain_at(spot) == 0) {
-    sheet.add_impurity(spot)
-  }
+  add_impurities(edit sheet, spots_where(spot => spot / 52 < 6 and sheet.grain_at(spot) == 0))
 
   plant_grain(edit sheet, spots_where(spot => spot / 52 >= 6 and spot % 52 < 26))
+  sheet
+}
+
+// The right edge is fine, and grain 0 has the rest but for four citizens of 21 cells, so that there
+// are enough to bring petitions.
+pub fn finished_chisel() -> Sheet {
+  var sheet = with_areas([21, 21])
+  for row in 0..36 { plant_grain(edit sheet, spots_from(52 * row + 48, 4)) }
+  for row in [1, 2] { plant_grain(edit sheet, spots_from(52 * row, 21)) }
   sheet
 }
 
@@ -56,7 +85,7 @@ pub fn painted(strokes: [Stroke]) -> Sheet {
   var sheet = Sheet.single_crystal()
   plant_grain(edit sheet, spots_where(spot => paints[spot] == :second_grain))
   plant_grain(edit sheet, spots_where(spot => paints[spot] == :third_grain))
-  for spot in spots_where(spot => paints[spot] == :impurity) { sheet.add_impurity(spot) }
+  add_impurities(edit sheet, spots_where(spot => paints[spot] == :impurity))
   sheet
 }
 

@@ -1,5 +1,4 @@
-import ./helpers { plant_grain, spots_where, with_areas }
-import ./grid
+import ./helpers { add_impurities, plant_grain, spots_from, spots_where, with_areas }
 
 fn citizens_named_by(askers: [GrainId]) -> List<List<GrainId>> {
   brought_by(askers).map(petition => petition.citizens)
@@ -30,10 +29,6 @@ fn attempt(kind: Kind, citizens: [GrainId], run: Size = 0, endured: Size = 0) ->
   }
 }
 
-fn bury(edit sheet: Sheet, start: grid.Spot, count: Size) {
-  for spot in start..start + count { sheet.add_impurity(spot) }
-}
-
 test "30 days on end win Shelter and Wall, even as the 60 end, and never win Ambition" {
   (sheet, kind) = (with_areas([21]), each(Kind.shelter, :wall))
   expect attempt(kind, [1], run: 3599, endured: 1799).outcome(sheet) is none
@@ -45,28 +40,28 @@ test "30 days on end win Shelter and Wall, even as the 60 end, and never win Amb
 test "the loss of any one citizen beats a grant at the same moment" {
   var sheet = with_areas([21, 21, 21])
   id: GrainId = each(1, 2, 3)
-  bury(edit sheet, 21 * (id - 1), 21)
+  add_impurities(edit sheet, spots_from(21 * (id - 1), 21))
   expect attempt(:shelter, [1, 2, 3], run: 1800, endured: 1800).outcome(sheet) == :lost(id)
 }
 
 test "of two who are buried at once, the reason is the first that's named, and not the impurities" {
   var sheet = with_areas([21, 21, 21])
-  bury(edit sheet, 0, 42)
+  add_impurities(edit sheet, spots_from(0, 42))
   expect attempt(:shelter, [3, 2, 1]).outcome(sheet) == :lost(2)
 }
 
 test "a citizen who's cut in two still lives" {
   var sheet = with_areas([21])
-  bury(edit sheet, 1, 19)
+  add_impurities(edit sheet, spots_from(1, 19))
   expect attempt(:wall, [1], run: 1800, endured: 1800).outcome(sheet) == :granted
 }
 
 test "a petition that began with 10 impurities is open at 34, and fails at 35" {
   var sheet = with_areas([21])
   open = Attempt { ..attempt(each(Kind.all), [1]), impurities_at_start: 10 }
-  bury(edit sheet, 100, 34)
+  add_impurities(edit sheet, spots_from(100, 34))
   expect open.outcome(sheet) is none and open.spare_impurities(sheet) == 0
-  bury(edit sheet, 200, 1)
+  add_impurities(edit sheet, spots_from(200, 1))
   expect open.outcome(sheet) == :too_many_impurities
 }
 
@@ -76,10 +71,10 @@ test "Ambition goes by whole areas, a tie won't do, and the 25th impurity beats 
   plant_grain(edit sheet, spots_where(spot => 520 <= spot < 580 or spot >= 1832))
   ambition = attempt(:ambition, [19])
   others = each(0, 23, 24)
-  bury(edit sheet, 1000, others)
+  add_impurities(edit sheet, spots_from(1000, others))
   expect ambition.outcome(sheet) is none and ambition.petition.largest_rival(sheet) == 1
 
-  bury(edit sheet, 0, 1)
+  add_impurities(edit sheet, spots_from(0, 1))
   expect ambition.outcome(sheet)
     == if others == 24 { Outcome.too_many_impurities } else { :granted }
 }

@@ -1,5 +1,5 @@
 import ./app
-import ./helpers { move_to, pass_days, plant_grain }
+import ./helpers { move_to, pass_days, plant_grain, with_grain }
 import ./petitions { Kind, Petition }
 import ./workshop { Reach }
 
@@ -431,8 +431,7 @@ test "petitioners who share characters each have their own star, if there are en
 }
 
 test "only the hand hides a star, and not the ring, a hammer mark or an impurity" {
-  var sheet = Sheet.single_crystal()
-  plant_grain(edit sheet, [4])
+  var sheet = with_grain([4])
   sheet.add_impurity(52 + 4)
   var shop =
     workshop.with_petition(workshop.with_cold_sheet(sheet), Petition { kind: :wall, citizens: [1] })

@@ -1,4 +1,7 @@
-import ./helpers { move_to, pass_days, pass_tenths, plant_grain, spots_where, with_areas }
+import ./helpers {
+  add_impurities, move_to, pass_days, pass_tenths, spots_where, with_areas, with_grain,
+  with_impurities,
+}
 import ./petitions { Petition }
 import ./workshop { Workshop }
 
@@ -30,9 +33,7 @@ test "taking back leaves the hammer marks and the heat as they are" {
 }
 
 test "a pinch that lands only on older impurities doesn't count, nor give the last more time" {
-  var sheet = Sheet.single_crystal()
-  for spot in grid.disc(0, 4) { sheet.add_impurity(spot) }
-  var shop = workshop.with_cold_sheet(sheet)
+  var shop = workshop.with_cold_sheet(with_impurities(grid.disc(0, 4)))
   shop.sprinkle()
   pass_days(edit shop, 4)
   move_to(edit shop, 0)
@@ -60,7 +61,7 @@ test "an older impurity stays, even if the latest pinch landed on it too" {
 // The impurities that are left, after a pinch on these spots is given back.
 fn left_by(take sheet: Sheet, spots: [Spot], meanwhile: fn(edit Sheet)) -> List<Spot> {
   before = copy sheet
-  for spot in spots { sheet.add_impurity(spot) }
+  add_impurities(edit sheet, spots)
   thrown = Pinch.between(before, sheet) else panic("it landed on metal")
   meanwhile(edit sheet)
   impurities(thrown.given_back(sheet))
@@ -77,10 +78,7 @@ test "a citizen who's buried or absorbed stays lost, and the rest of the pinch g
 
 test "no grain jumps back to a cell that it has left, or only touches at a corner" {
   expect left_by(with_areas([3]), [0, 9], (edit sheet) => sheet.join(1, :south)) == [0]
-
-  var sheet = Sheet.single_crystal()
-  plant_grain(edit sheet, [0, 53])
-  expect left_by(sheet, [0, 9], (edit _) => {}) == [0]
+  expect left_by(with_grain([0, 53]), [0, 9], (edit _) => {}) == [0]
 }
 
 // The only metal within reach is one cell, which a pinch has just landed on.

@@ -1,11 +1,7 @@
-import ./helpers { plant_grain }
+import ./helpers { add_impurities, plant_grain, with_grain }
 
 // Ada has the sheet, apart from the top left cell, which is Bram's.
-fn two_grains() -> Sheet {
-  var sheet = Sheet.single_crystal()
-  plant_grain(edit sheet, [0])
-  sheet
-}
+fn two_grains() -> Sheet { with_grain([0]) }
 
 // What the chronicle says of a change that's made on the town's third day.
 fn news_of(change: fn(edit Sheet)) -> List<Text> {
@@ -48,10 +44,7 @@ test "the next oldest succeeds the oldest" {
 }
 
 test "impurities can bury everyone" {
-  news = news_of((edit sheet) => {
-    for spot in 0..cell_count { sheet.add_impurity(spot) }
-  })
-
+  news = news_of((edit sheet) => add_impurities(edit sheet, grid.spots()))
   expect news == [
     "Ada Ferrite is buried under impurities, aged 2 days.",
     "Bram Anvil is buried under impurities, aged 2 days.",

@@ -54,7 +54,7 @@ fn prose(screen: Str) -> Text { screen.replace("│", "").words().list().join(" 
 
 // On a cold sheet that was laid out by hand, the first pinch always lands on the same cells.
 fn first_landing() -> List<grid.Spot> {
-  var trial = workshop.with_cold_sheet(sheet.Sheet.single_crystal())
+  var trial = workshop.with_cold_sheet(Sheet.single_crystal())
   trial.sprinkle()
   helpers.spots_where(spot => trial.sheet.cells[spot] is :impurity)
 }

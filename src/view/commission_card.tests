@@ -3,9 +3,7 @@ import /src/screens
 
 // The mirror can spare 56 impurities, and has them all. Grain 1 has the cells that are given.
 fn at_the_mirrors_limit(spots: [grid.Spot]) -> Player {
-  var metal = sheet.Sheet.single_crystal()
-  for spot in 0..56 { metal.add_impurity(spot) }
-  helpers.plant_grain(edit metal, spots)
+  metal = helpers.with_grain(spots, on: helpers.with_impurities(helpers.spots_from(0, 56)))
   Player { game: app.with_cold_sheet(metal, 5) }
 }
 

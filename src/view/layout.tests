@@ -1,41 +1,8 @@
-import /src/helpers
+import /src/helpers { finished_chisel, in_columns, with_areas, with_grain, with_impurities }
 import /src/screens
 
-// The right edge is fine, and grain 0 has the rest but for four citizens of 21 cells.
-fn finished_chisel() -> sheet.Sheet {
-  var metal = helpers.with_areas([21, 21])
-  for row in 0..36 {
-    helpers.plant_grain(
-      edit metal,
-      helpers.spots_where(spot => spot / 52 == row and spot % 52 >= 48),
-    )
-  }
-
-  for row in [1, 2] {
-    helpers.plant_grain(
-      edit metal,
-      helpers.spots_where(spot => spot / 52 == row and spot % 52 < 21),
-    )
-  }
-
-  metal
-}
-
 // The chisel can spare 453 of these cells.
-fn outside_the_edge(count: Size) -> List<grid.Spot> {
-  helpers.spots_where(spot => spot % 52 < 48).last_items(count)
-}
-
-fn chisel_with_impurities(spots: [grid.Spot]) -> Sheet {
-  var metal = finished_chisel()
-  for spot in spots { metal.add_impurity(spot) }
-  metal
-}
-
-fn with_grain(take metal: sheet.Sheet, spots: [grid.Spot]) -> sheet.Sheet {
-  helpers.plant_grain(edit metal, spots)
-  metal
-}
+fn outside_the_edge(count: Size) -> List<grid.Spot> { in_columns(0, 47).last_items(count) }
 
 // The game is paused on a sheet that's cold, but for any hot spot under the hand.
 fn paused_on(metal: Sheet, delivered: Size, has_hot_spot: Bool) -> Player {
@@ -64,16 +31,17 @@ table Chisel     | needs_pinch: Bool | advice: Str {
 }
 
 fn Chisel.player(self) -> Player {
+  finished = finished_chisel()
+  at_its_limit = with_impurities(outside_the_edge(453), on: finished)
   metal = match self {
-    :ready | :too_hot => finished_chisel()
-    :coarse => helpers.with_areas([21, 21, 21])
-    :cut => with_grain(finished_chisel(), helpers.spots_where(spot => spot % 52 == 30))
-    :small => with_grain(finished_chisel(), helpers.spots_where(spot => 30 <= spot % 52 < 48))
-    :buried => chisel_with_impurities(outside_the_edge(454))
-    :walled => chisel_with_impurities(helpers.spots_where(spot => spot % 52 == 24))
-    :saved_by_u => chisel_with_impurities(outside_the_edge(453))
-    :not_saved_by_u =>
-      with_grain(chisel_with_impurities(outside_the_edge(453)), [first_landing()[0], 4 * 52])
+    :ready | :too_hot => finished
+    :coarse => with_areas([21, 21, 21])
+    :cut => with_grain(in_columns(30, 30), on: finished)
+    :small => with_grain(in_columns(30, 47), on: finished)
+    :buried => with_impurities(outside_the_edge(454), on: finished)
+    :walled => with_impurities(in_columns(24, 24), on: finished)
+    :saved_by_u => at_its_limit
+    :not_saved_by_u => with_grain([first_landing()[0], 4 * 52], on: at_its_limit)
   }
 
   paused_on(metal, delivered: 4, has_hot_spot: self is :too_hot)

@@ -3,7 +3,7 @@ import /src/screens
 
 test "the offer lasts for 5 days of running time, however long the game is paused" {
   (ticks, left) = each((49, 0), (50, 4))
-  var player = Player { game: app.with_cold_sheet(sheet.Sheet.single_crystal(), 0) }
+  var player = Player { game: app.with_cold_sheet(Sheet.single_crystal(), 0) }
   helpers.pass_tenths(edit player.game.shop, 5)
   _ = player.press("ip")
   player.session.advance(1m)
@@ -20,8 +20,7 @@ test "the offer lasts for 5 days of running time, however long the game is pause
 
 test "the offer says how much would go back, if the pinch buried somebody" {
   (buried, line) = each((1, "u take back 3 of the pinch's 4 impurities"), (4, ""))
-  var metal = sheet.Sheet.single_crystal()
-  helpers.plant_grain(edit metal, first_landing()[..buried])
+  metal = helpers.with_grain(first_landing()[..buried])
   var player = Player { game: app.with_cold_sheet(metal, 0) }
   screen = player.press("i")
   expect screen.contains(line) and screen.contains("take back") == (buried < 4)
