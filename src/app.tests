@@ -2,18 +2,13 @@
 import random
 import ./grid { Spot }
 import ./growth
-import ./helpers { move_to, pass_days, spots_where }
+import ./helpers { bury_cell, move_to, pass_days, set_furnace, set_reach, spots_where }
 import ./screens
 import ./sheet { Sheet }
 import ./town { Event }
-import ./workshop { Furnace }
-
-fn App.set_furnace(edit self, setting: Furnace) {
-  while @shop.furnace != setting { @shop.turn_furnace() }
-}
 
 fn App.cool(edit self) {
-  @set_furnace(:off)
+  set_furnace(edit @shop, :off)
   while not growth.is_cold(@shop.temperatures.hottest()) { @advance() }
 }
 
@@ -38,14 +33,14 @@ fn App.hammer_edge(edit self, edge: Side) {
 
 fn App.refine(edit self, edges: [Side]) {
   for edge in edges { @hammer_edge(edge) }
-  @set_furnace(:warm)
+  set_furnace(edit @shop, :warm)
   pass_days(edit @shop, 6)
 }
 
 // Hammers the largest grain's rivals in a hot furnace, so that it can absorb their pieces.
 fn App.grow_giant(edit self, percent: commissions.Percent) {
   var rng = random.new(1)
-  @set_furnace(:hot)
+  set_furnace(edit @shop, :hot)
   for _ in 0..120 {
     if commissions.Wish.giant(percent).is_granted(@shop.sheet) { return }
     giant = @shop.sheet.areas.keys().max_by(id => @shop.sheet.area(id)) else panic("there's metal")
@@ -96,11 +91,10 @@ test "each commission's advice can be followed, as impurities bury the sheet fro
   set_time_limit(120s)
   side = each(Side.all)
   var game = App.new(1), checked_at = 0
-  for _ in 0..2 { game.shop.change_reach() }
+  set_reach(edit game.shop, :narrow)
   for spot in grid.spots()
       .sorted_by(spot => -side.dx * grid.column(spot) - side.dy * grid.row(spot)) {
-    move_to(edit game.shop, spot)
-    while game.shop.sheet.cells[spot] is :metal(_) { game.shop.sprinkle() }
+    bury_cell(edit game.shop, spot)
     if game.shop.sheet.impurities < checked_at + 40 { continue }
     checked_at = game.shop.sheet.impurities
     for delivered in 0..6 { screens.check_commission(App { ..game, delivered }) }
@@ -123,7 +117,7 @@ fn with_giant_cut_in_two() -> App {
       game.shop.hammer()
     }
 
-    game.set_furnace(:warm)
+    set_furnace(edit game.shop, :warm)
     pass_days(edit game.shop, 4)
     game.cool()
   }

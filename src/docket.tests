@@ -1,6 +1,9 @@
 import ./app
 import ./grid
-import ./helpers { move_to, pass_days, pass_tenths, with_areas, with_walled_citizens }
+import ./helpers {
+  bury_cell, move_to, pass_days, pass_tenths, pinched_at, set_furnace, set_reach, with_areas,
+  with_walled_citizens,
+}
 import ./workshop { Workshop }
 
 fn news(shop: Workshop) -> List<Text> {
@@ -17,7 +20,7 @@ fn progress(shop: Workshop) -> (Int, Int)? {
 fn walled_in(kind: Kind, furnace: Furnace) -> Workshop {
   var shop = workshop.with_cold_sheet(with_walled_citizens())
   pass_tenths(edit shop, 5)
-  while shop.furnace != furnace { shop.turn_furnace() }
+  set_furnace(edit shop, furnace)
   shop.accept_petition(kind)
   shop
 }
@@ -26,7 +29,8 @@ test "a Wall is granted after 30 hot days, once, and switching costs nothing if 
   var shop = walled_in(:wall, :hot)
   expect shop.docket.open?.spare_impurities(shop.sheet) == 24
   pass_tenths(edit shop, 299)
-  for _ in 0..3 { shop.turn_furnace() }
+  set_furnace(edit shop, :off)
+  set_furnace(edit shop, :hot)
   for _ in 0..2 { shop.toggle_jet(:water) }
   expect progress(shop) == (29, 31)
 
@@ -50,7 +54,7 @@ test "water anywhere starts a Wall's 30 days again, but not a Shelter's, and the
 test "the 30 days start again after one step with the furnace off or warm" {
   var shop = walled_in(each(:shelter, :wall), :hot)
   pass_days(edit shop, 2)
-  for _ in 0..each(1, 2) { shop.turn_furnace() }
+  set_furnace(edit shop, each(:off, :warm))
   shop.step()
   expect progress(shop) == (0, 58)
 }
@@ -63,7 +67,7 @@ test "a Wall that's hot after 30 days is granted as the 60 end, and after 30.1 i
 
   var shop = walled_in(:wall, :warm)
   pass_tenths(edit shop, warm_tenths)
-  shop.turn_furnace()
+  set_furnace(edit shop, :hot)
   pass_tenths(edit shop, 599 - warm_tenths)
   expect progress(shop) == (29, 1)
   pass_tenths(edit shop, 1)
@@ -73,8 +77,8 @@ test "a Wall that's hot after 30 days is granted as the 60 end, and after 30.1 i
 test "a hot furnace fails Shelter once, at the first loss, and leaves the metal as it would be" {
   var shop = app.App.new(1).shop, unasked = app.App.new(1).shop
   shop.accept_petition(:shelter)
-  shop.turn_furnace()
-  unasked.turn_furnace()
+  set_furnace(edit shop, :hot)
+  set_furnace(edit unasked, :hot)
   pass_days(edit shop, 30)
   pass_days(edit unasked, 30)
   expect (shop.sheet, shop.temperatures) == (unasked.sheet, unasked.temperatures)
@@ -102,7 +106,7 @@ test "the 25th impurity fails a petition at once, and a pinch on impurities uses
   expect shop.docket.open?.spare_impurities(shop.sheet) == 0
 
   // A narrow pinch in a corner is one impurity.
-  for _ in 0..2 { shop.change_reach() }
+  set_reach(edit shop, :narrow)
   move_to(edit shop, grid.cell_count - 1)
   shop.sprinkle()
   expect shop.sheet.impurities == with_walled_citizens().impurities + 25
@@ -111,39 +115,18 @@ test "the 25th impurity fails a petition at once, and a pinch on impurities uses
     and line.contains("fails, as there are too many impurities")
 }
 
-// A petition is open for one citizen, and the only metal within reach is the top left cell.
-fn at_the_corner(take sheet: Sheet, kind: Kind, citizen: GrainId) -> Workshop {
-  for spot in grid.disc(0, 4)[1..] { sheet.add_impurity(spot) }
-  var shop =
-    workshop.with_petition(workshop.with_cold_sheet(sheet), Petition { kind, citizens: [citizen] })
-  move_to(edit shop, 0)
-  shop
-}
-
-fn bury_the_corner(edit shop: Workshop) {
-  while shop.sheet.cells[0] is :metal(_) {
-    expect shop.docket.open is not none
-    shop.sprinkle()
-  }
-}
-
 test "burying a petitioner's last cell fails it at once" {
-  var shop = at_the_corner(with_areas([1]), each(Kind.all), 1)
-  bury_the_corner(edit shop)
+  shop = pinched_at(0, with_areas([1]), Petition { kind: each(Kind.all), citizens: [1] })
   expect shop.docket.tally == Tally { failed: 1 }
   expect news(shop).last() is some(line) and line.contains("fails, as Bram Anvil is lost")
 }
 
 test "an impurity that breaks a tie grants Ambition at once, and for good" {
   // Impurities take 21 of grain 1's cells, which leaves it and grain 2 with 700 each.
-  var shop = at_the_corner(with_areas([721, 700]), :ambition, 2)
-  bury_the_corner(edit shop)
+  var shop = pinched_at(0, with_areas([721, 700]), Petition { kind: :ambition, citizens: [2] })
   expect news(shop).last() == "Ambition is granted to Cleo Cobalt."
 
-  while shop.sheet.cells.find(:metal(2)) is some(spot) {
-    move_to(edit shop, spot)
-    shop.sprinkle()
-  }
+  while shop.sheet.cells.find(:metal(2)) is some(spot) { bury_cell(edit shop, spot) }
 
   expect shop.docket.tally == Tally { granted: 1 }
 }

@@ -1,7 +1,8 @@
-// Ways for tests to lay out a sheet by hand, to move about on it, and to let time pass.
+// Ways for tests to lay out a sheet by hand, to work on it with the tools, and to let time pass.
 import ./grid { Side, Spot }
+import ./petitions { Petition }
 import ./sheet { GrainId, Sheet }
-import ./workshop { Workshop }
+import ./workshop { Furnace, Reach, Workshop }
 
 pub fn spots_where(is_chosen: fn(Spot) -> Bool) -> List<Spot> { grid.spots().filter(is_chosen) }
 
@@ -103,6 +104,34 @@ pub fn move_to(edit shop: Workshop, spot: Spot) {
   shop.move_hand(:west, grid.width)
   shop.move_hand(:south, grid.row(spot))
   shop.move_hand(:east, grid.column(spot))
+}
+
+pub fn set_furnace(edit shop: Workshop, setting: Furnace) {
+  while shop.furnace != setting { shop.turn_furnace() }
+}
+
+pub fn set_reach(edit shop: Workshop, reach: Reach) {
+  while shop.reach != reach { shop.change_reach() }
+}
+
+// Moves the hand to a cell, and sprinkles until that's an impurity.
+pub fn bury_cell(edit shop: Workshop, spot: Spot) {
+  move_to(edit shop, spot)
+  while shop.sheet.cells[spot] is :metal(_) { shop.sprinkle() }
+}
+
+// The only metal within reach of the top left corner was one cell, which a pinch has just landed
+// on. The petition was open until then, through every pinch that missed.
+pub fn pinched_at(spot: Spot, on: Sheet, petition: Petition) -> Workshop {
+  sheet = with_impurities(grid.disc(0, 4).filter(other => other != spot), on)
+  var shop = workshop.with_petition(workshop.with_cold_sheet(sheet), petition)
+  move_to(edit shop, 0)
+  while shop.sheet.cells[spot] is :metal(_) {
+    expect shop.docket.open is not none
+    shop.sprinkle()
+  }
+
+  shop
 }
 
 // Where a medium blow only grazes a grain.

@@ -3,7 +3,7 @@
 import random { Rng }
 import ./app { App }
 import ./grid { Spot }
-import ./helpers { move_to, pass_days, spots_where }
+import ./helpers { move_to, pass_days, set_furnace, set_reach, spots_where }
 import ./petitions { Attempt, Kind }
 import ./sheet { GrainId, Sheet }
 import ./workshop { Workshop }
@@ -19,7 +19,7 @@ fn follow_hint(edit shop: Workshop, attempt: Attempt, day: Size, edit rng: Rng) 
   match attempt.petition.kind {
     :shelter => {
       if day == 0 {
-        shop.change_reach()
+        set_reach(edit shop, :wide)
         shop.toggle_jet(:water)
       }
 
@@ -43,7 +43,7 @@ fn wins_of_twenty(kind: Kind, follows_hint: Bool) -> Int {
   for seed in 1..=20 {
     var shop = App.new(seed).shop, rng = random.new(1), day = 0
     shop.accept_petition(kind)
-    shop.turn_furnace()
+    set_furnace(edit shop, :hot)
     while shop.docket.open is some(attempt) {
       if follows_hint { follow_hint(edit shop, attempt, day, edit rng) }
       pass_days(edit shop, 1)

@@ -1,7 +1,7 @@
 import ./app
-import ./helpers { move_to, pass_days, plant_grain, with_grain }
+import ./helpers { bury_cell, move_to, pass_days, plant_grain, set_furnace, set_reach, with_grain }
 import ./petitions { Kind, Petition }
-import ./workshop { Reach }
+import ./workshop { Furnace, Reach }
 
 fn drawn(shop: Workshop, size: (Int, Int), has_color: Bool, edges: [Side] = []) -> Text {
   var frame = Frame.new(size)
@@ -66,7 +66,7 @@ test "what's written on a cell lands on a character that shows that cell" {
 
 test "the ring is the rim of what the hammer marks" {
   var shop = Workshop.new(1)
-  for _ in 0..each(0..3) { shop.change_reach() }
+  set_reach(edit shop, each(Reach.all))
   shop.hammer()
   marks = shop.sheet.hammered
   rows = drawn(shop, (52, 18), false).lines()
@@ -147,7 +147,7 @@ test "a cell has its grain's color and its own glow, unless something marks it" 
 
 test "the wide ring has a top and a bottom without color" {
   var shop = Workshop.new(1)
-  shop.change_reach()
+  set_reach(edit shop, :wide)
   rows = drawn(shop, (52, 18), false).lines()
   for row in [5, 12] { expect rows[row].char_list()[24..27] == "ooo".char_list() }
 }
@@ -201,7 +201,7 @@ test "without color, the ring goes all around what the hammer marks" (
   edges: [Side; 2],
 ) {
   var shop = Workshop.new(1)
-  while shop.reach != reach { shop.change_reach() }
+  set_reach(edit shop, reach)
   move_to(edit shop, hand)
   (shown, written) = (characters_of(shop, columns, false, edges), written_places(shop, columns))
 
@@ -254,7 +254,7 @@ fn brightness(color: tui.Color) -> Int {
 
 test "hammer marks show through the dots on a cold edge" {
   var shop = Workshop.new(1)
-  for _ in 0..2 { shop.turn_furnace() }
+  set_furnace(edit shop, :off)
   pass_days(edit shop, 3)
   move_to(edit shop, 52 * 34 + 10)
   shop.hammer()
@@ -274,7 +274,7 @@ test "without color, each impurity and hammer mark shows, on any edge" (
   edges: [Side; 2],
 ) {
   var shop = Workshop.new(1)
-  shop.change_reach()
+  set_reach(edit shop, :wide)
   move_to(edit shop, hand)
   shop.hammer()
   shop.sprinkle()
@@ -296,7 +296,7 @@ test "in color, hammered metal is lighter and darker by turns, whatever is writt
   edges: [Side; 2],
 ) {
   var shop = Workshop.new(1)
-  shop.change_reach()
+  set_reach(edit shop, :wide)
   move_to(edit shop, hand)
   before = characters_of(shop, columns, true, edges)
   shop.hammer()
@@ -326,7 +326,7 @@ fn lightness(color: tui.Color) -> F64 { oklab_of(color).0 }
 
 test "a border is far darker than the grains on both sides, and far lighter than an impurity" {
   var shop = Workshop.new(each(1..4))
-  for _ in 0..each(0..3) { shop.turn_furnace() }
+  set_furnace(edit shop, each(Furnace.all))
   pass_days(edit shop, each(0, 3))
 
   sheet = shop.sheet
@@ -351,8 +351,7 @@ test "a border is far darker than the grains on both sides, and far lighter than
 
 test "the hand, names and dots stand out, even on a border or an impurity" (hand: Spot) {
   var shop = Workshop.new(1)
-  move_to(edit shop, hand)
-  while shop.sheet.cells[hand] is :metal(_) { shop.sprinkle() }
+  bury_cell(edit shop, hand)
   for line in characters_of(shop, 52, true, [:south])[..18] {
     for (letter, style) in line {
       if letter != '▀' {
@@ -390,7 +389,7 @@ test "each petitioner bears a star, whatever else is on its cells" (
 ) {
   var shop = Workshop.new(seed)
   shop.accept_petition(kind)
-  shop.change_reach()
+  set_reach(edit shop, :wide)
   move_to(edit shop, hand)
   shop.hammer()
   shop.sprinkle()
@@ -456,7 +455,7 @@ fn color_distance(first: tui.Color, second: tui.Color) -> F64 {
 
 test "in color, a star is bold, on a color that's unlike any other in the picture" {
   var shop = Workshop.new(each(1..4))
-  for _ in 0..each(0..3) { shop.turn_furnace() }
+  set_furnace(edit shop, each(Furnace.all))
   shop.toggle_jet(:torch)
   shop.hammer()
   pass_days(edit shop, 3)
@@ -478,7 +477,7 @@ test "in color, a star is bold, on a color that's unlike any other in the pictur
 
 test "in color, impurities on the knife's edge are black and have no dot" {
   var shop = app.App.new(1).shop
-  for _ in 0..2 { shop.change_reach() }
+  set_reach(edit shop, :narrow)
   shop.move_hand(:south, 16)
   shop.move_hand(:west, 16)
   for _ in 0..4 { shop.sprinkle() }
@@ -504,7 +503,7 @@ test "in color, each impurity is black on any edge, and only coarse metal withou
   is_hammered: Bool,
 ) {
   var shop = Workshop.new(seed)
-  shop.change_reach()
+  set_reach(edit shop, :wide)
   for side in Side.all {
     shop.move_hand(side, 99)
     if is_hammered { shop.hammer() }

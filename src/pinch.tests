@@ -1,5 +1,5 @@
 import ./helpers {
-  add_impurities, move_to, pass_days, pass_tenths, spots_where, with_areas, with_grain,
+  add_impurities, move_to, pass_days, pass_tenths, pinched_at, spots_where, with_areas, with_grain,
   with_impurities,
 }
 import ./petitions { Petition }
@@ -81,17 +81,8 @@ test "no grain jumps back to a cell that it has left, or only touches at a corne
   expect left_by(with_grain([0, 53]), [0, 9], (edit _) => {}) == [0]
 }
 
-// The only metal within reach is one cell, which a pinch has just landed on.
-fn pinched_at(take sheet: Sheet, spot: Spot, petition: Petition) -> Workshop {
-  for other in grid.disc(0, 4).filter(other => other != spot) { sheet.add_impurity(other) }
-  var shop = workshop.with_petition(workshop.with_cold_sheet(sheet), petition)
-  move_to(edit shop, 0)
-  while shop.sheet.cells[spot] is :metal(_) { shop.sprinkle() }
-  shop
-}
-
 test "taking back does nothing if the whole pinch was a citizen's last cell" {
-  var shop = pinched_at(with_areas([1]), 0, Petition { kind: :wall, citizens: [1] })
+  var shop = pinched_at(0, with_areas([1]), Petition { kind: :wall, citizens: [1] })
   before = copy shop
   shop.take_back_pinch()
   expect (shop.sheet, shop.town.chronicle) == (before.sheet, before.town.chronicle)
@@ -99,7 +90,7 @@ test "taking back does nothing if the whole pinch was a citizen's last cell" {
 
 test "an Ambition that a pinch granted stays granted" {
   // Impurities take 21 of grain 1's cells, which leaves it and grain 2 with 700 each.
-  var shop = pinched_at(with_areas([721, 700]), 4, Petition { kind: :ambition, citizens: [2] })
+  var shop = pinched_at(4, with_areas([721, 700]), Petition { kind: :ambition, citizens: [2] })
   shop.take_back_pinch()
   expect shop.sheet.area(1) == 700 and shop.docket.open is none and shop.docket.tally.granted == 1
 }

@@ -3,6 +3,11 @@
 import ./helpers
 import ./screens
 
+// Keys, for a hand that's where it starts.
+const to_bottom_left = "s".repeat(8) + "a".repeat(13)
+const hammer_the_edge = to_bottom_left + "hdd".repeat(14)
+
+// Words on the screen.
 const offer = "u take back the pinch"
 const take_it_back = "unless the latest pinch is taken back."
 const too_little = "Too little of the pinch can go back for now."

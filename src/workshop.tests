@@ -1,4 +1,4 @@
-import ./helpers { pass_days, spots_where }
+import ./helpers { pass_days, set_furnace, set_reach, spots_where }
 
 type Distance = Int where 0 <= it <= 60
 type Action = move(Side, Distance) | jet(Jet) | furnace | reach | hammer | sprinkle | take_back
@@ -75,7 +75,7 @@ fn hammer_all_over(edit shop: Workshop) {
 
 test "the chronicle is true after every founder has been hammered away" {
   var shop = Workshop.new(1)
-  shop.change_reach()
+  set_reach(edit shop, :wide)
 
   // A founder can outlive a pass, in a scrap of metal that's too small for a birth.
   for _ in 0..3 {
@@ -105,7 +105,7 @@ test "the torch heats and the water cools, only near the hand" {
 
 test "a jet plays on exactly the cells within reach" {
   var shop = Workshop.new(1)
-  for _ in 0..each(0..3) { shop.change_reach() }
+  set_reach(edit shop, each(Reach.all))
   shop.move_hand(:west, each(5, 99))
   shop.toggle_jet(each(:torch, :water))
   shop.step()
@@ -151,7 +151,7 @@ test "the hammer marks a circle, which the sheet's corner cuts off" {
 
 test "nobody is born without the hammer, however hot it gets" {
   var shop = Workshop.new(1)
-  shop.turn_furnace()
+  set_furnace(edit shop, :hot)
   shop.toggle_jet(:torch)
   shop.sprinkle()
   pass_days(edit shop, 3)

@@ -25,7 +25,7 @@ expect [Side.north, :east, :south, :west].map(side => "{edge_name(side)}")
 
 test "finished work shows its hottest spot, wherever the hand is" {
   var player = Player {}
-  expect not player.press("s".repeat(8) + "a".repeat(13) + "hdd".repeat(14)).contains("Hottest")
+  expect not player.press(hammer_the_edge).contains("Hottest")
   player.wait(4)
   _ = player.press("w".repeat(12) + "t")
   player.wait(1)
@@ -35,7 +35,7 @@ test "finished work shows its hottest spot, wherever the hand is" {
 
 test "the card asks for a new sheet once impurities have spoiled the edge" {
   var player = Player {}
-  screen = player.press("s".repeat(8) + "a".repeat(13) + "iiiiiiiiiidd".repeat(14))
+  screen = player.press(to_bottom_left + "iiiiiiiiiidd".repeat(14))
   buried =
     helpers.spots_where(spot => spot / 52 >= 32 and player.game.shop.sheet.cells[spot] is :impurity)
   expect buried.size > 208 - 125
@@ -102,7 +102,7 @@ test "as the pinch that blocks the knife ages, the card advises u exactly when u
 ) {
   set_time_limit(120s)
   var player = Player { game: App.new(seed) }
-  _ = player.press("pf" + "s".repeat(8) + "a".repeat(13) + "hdd".repeat(14))
+  _ = player.press("pf" + hammer_the_edge)
   helpers.pass_days(edit player.game.shop, 1)
   var throws = 0
   while has_room_for_knife(player.game.shop) {

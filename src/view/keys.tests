@@ -56,7 +56,7 @@ test "the key bar highlights the torch, the water and the pause, only while they
 test "a knife is delivered once its edge is fine and it has cooled" {
   var player = Player {}
   expect player.press("\r").contains("Commission 1 of 6")
-  _ = player.press("s".repeat(8) + "a".repeat(13) + "hdd".repeat(14))
+  _ = player.press(hammer_the_edge)
   player.wait(4)
   expect player.press("\r").contains("Now make it all cold")
   _ = player.press("ff")
@@ -139,7 +139,7 @@ test "a new sheet has no pinch to take back" {
 
 test "a delivery doesn't make the pinch final, and u doesn't undo the delivery" {
   var player = Player {}
-  _ = player.press("p" + "s".repeat(8) + "a".repeat(13) + "hdd".repeat(14) + "p")
+  _ = player.press("p" + hammer_the_edge + "p")
   player.wait(4)
   _ = player.press("ff")
   player.wait(3)

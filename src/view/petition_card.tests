@@ -113,7 +113,7 @@ test "whatever its days, a card says that it's too late exactly when it can no l
     // Otherwise its 60 days are over, and it has no card.
     if steps_lost + endured >= 3600 { continue }
     var game = App.new(1)
-    while game.shop.furnace != furnace { game.shop.turn_furnace() }
+    helpers.set_furnace(edit game.shop, furnace)
     game.shop.toggle_jet(jet)
     petition = game.shop.docket.on_offer(game.shop.sheet)[Int(kind)]
     game.shop = workshop.with_petition(game.shop, petition, steps_lost + endured, endured)

@@ -20,11 +20,7 @@ test "the screen names the right citizens, before and after the oldest is hammer
 
 test "nobody is the oldest once impurities have buried everyone" {
   var game = App.new(1)
-  for spot in 0..grid.cell_count {
-    helpers.move_to(edit game.shop, spot)
-    while game.shop.sheet.cells[spot] is :metal(_) { game.shop.sprinkle() }
-  }
-
+  for spot in 0..grid.cell_count { helpers.bury_cell(edit game.shop, spot) }
   game.advance()
   screens.check_town(game)
   screens.check_commission(game)
