@@ -1,6 +1,6 @@
 // The state of a game. This module neither draws nor reads keys.
 import random { Rng }
-import ./commissions { Commission, Verdict, order_book }
+import ./commissions { Commission, order_book }
 import ./grid { Side }
 import ./workshop { Workshop }
 
@@ -18,6 +18,15 @@ pub table Page | next: Page {
 
 // What the player is asked before the city is lost.
 pub type Question = melt | quit
+
+// Where the commission stands, as its card tells the player.
+pub type Status = no_room(Outlook) | unfinished | too_hot | ready
+
+// What hope there is for a commission that impurities have left no room.
+pub type Outlook =
+  | taking_back_saves_it  // u, pressed now, would make room
+  | too_little_goes_back  // it wouldn't, but it would if the pinch's citizens returned to its side
+  | spoiled               // no taking back could
 
 pub type App {
   pub shop: Workshop,
@@ -63,40 +72,48 @@ pub fn App.advance(edit self) {
 // These are none once every commission has been delivered.
 pub fn App.commission(self) -> Commission? { order_book.get(@delivered) }
 
-pub fn App.verdict(self) -> Verdict? {
-  claim (result == :accepted) == @is_ready_to_deliver()
-  claim if result is some(:spoiled | :blocked_by_pinch | :blocked_for_now) {
-    not order_book[@delivered].could_be_finished(@shop.sheet)
-  }
+pub fn App.status(self) -> Status? {
+  claim (result == :ready) == @is_ready_to_deliver()
+  claim if result is some(:no_room(_)) { not order_book[@delivered].could_be_finished(@shop.sheet) }
 
-  // A pinch only changes how a spoiled commission is reported.
-  claim (result is some(:spoiled | :blocked_by_pinch | :blocked_for_now))
-    == (@commission()?.judge(@shop.sheet, @shop.temperatures) == :spoiled)
+  // A pinch changes only the outlook.
+  claim (result is some(:no_room(_)))
+    == (@commission()?.judge(@shop.sheet, @shop.temperatures) == :no_room)
 
   // Nobody is told to melt down a city that taking back a pinch could save.
-  claim if result == :spoiled {
+  claim if result == :no_room(:spoiled) {
     not order_book[@delivered].could_be_finished(@shop.sheet_at_best())
   }
 
-  // If the card says to take the pinch back, doing so leaves the commission unspoiled. If it says
-  // that too little can go back, doing so wouldn't.
+  // If the card says to take the pinch back, doing so leaves the commission room. If it says that
+  // too little can go back, doing so wouldn't.
   claim if after_taking_back(@shop) returns later {
-    if result is some(:blocked_by_pinch | :blocked_for_now) {
-      (result == :blocked_by_pinch)
-        == (order_book[@delivered].judge(later.sheet, later.temperatures) is not :spoiled)
+    if result is some(:no_room(outlook)) and outlook is not :spoiled {
+      (outlook is :taking_back_saves_it)
+        == (order_book[@delivered].judge(later.sheet, later.temperatures) is not :no_room)
     }
   }
 
   order = try @commission()
-  verdict = order.judge(@shop.sheet, @shop.temperatures)
-  if verdict is not :spoiled { return verdict }
-  at_best = order.judge(@shop.sheet_at_best(), @shop.temperatures)
-  if at_best is :spoiled { return :spoiled }
-  taken_back = order.judge(@shop.sheet_if_taken_back(), @shop.temperatures)
-  if taken_back is :spoiled { :blocked_for_now } else { :blocked_by_pinch }
+  match order.judge(@shop.sheet, @shop.temperatures) {
+    :no_room => :no_room(outlook_for(order, @shop))
+    :unfinished => :unfinished
+    :too_hot => :too_hot
+    :accepted => :ready
+  }
 }
 
-// What the key u does. Only the claim above calls this.
+fn outlook_for(order: Commission, shop: Workshop) -> Outlook {
+  if order.judge(shop.sheet_at_best(), shop.temperatures) is :no_room {
+    :spoiled
+  } else if order.judge(shop.sheet_if_taken_back(), shop.temperatures) is :no_room {
+    :too_little_goes_back
+  } else {
+    :taking_back_saves_it
+  }
+}
+
+// What the key u does. Only a claim on `App.status` calls this.
 fn after_taking_back(take shop: Workshop) -> Workshop {
   shop.take_back_pinch()
   shop
@@ -116,7 +133,7 @@ pub fn App.deliver(edit self) {
   claim @delivered == old @delivered + Int((old self).is_ready_to_deliver())
   claim identical(@shop.sheet, old @shop.sheet)
 
-  if @commission() is some(order) and @verdict() == :accepted {
+  if @commission() is some(order) and @status() == :ready {
     @shop.record_delivery(order.piece)
     @delivered += 1
   }

@@ -187,7 +187,7 @@ fn Wish.room(self, sheet: Sheet) -> Int {
 // Impurities have left too little room for some wish, or too little metal for all of them together.
 // That takes it that no cell can serve two wishes, so an order mustn't ask for two edges that share
 // a corner.
-fn Commission.is_spoiled(self, sheet: Sheet) -> Bool {
+fn Commission.lacks_room(self, sheet: Sheet) -> Bool {
   claim if @has_separate_wishes() and @could_be_finished(sheet) { not result }
 
   prove every later: Sheet {
@@ -204,30 +204,25 @@ fn Commission.is_spoiled(self, sheet: Sheet) -> Bool {
     or @wishes.any(wish => wish.room(sheet) < wish.cells_needed())
 }
 
-// A commission knows nothing of pinches, so it's App that tells the first three apart.
-pub type Verdict =
-  | spoiled
-  | blocked_by_pinch  // taking the latest pinch back now would save it
-  | blocked_for_now   // the pinch is to blame, but too little of it can go back yet
-  | unfinished
-  | too_hot
-  | accepted
+// Of a sheet as it is. A commission knows nothing of pinches, so it takes every impurity as
+// lasting.
+pub type Verdict = no_room | unfinished | too_hot | accepted
 
 pub fn Commission.judge(self, sheet: Sheet, temperatures: Heat) -> Verdict {
   // **Commissions are fair.**
   claim (result is :accepted) == @is_fulfilled(sheet, temperatures)
-  claim (result is :spoiled | :unfinished) == any wish in @wishes { not wish.is_met(sheet) }
+  claim (result is :no_room | :unfinished) == any wish in @wishes { not wish.is_met(sheet) }
 
   // Nobody is told to melt down a city that could still fill a patron's order.
-  claim if order_book.has(self) and @could_be_finished(sheet) { result is not :spoiled }
+  claim if order_book.has(self) and @could_be_finished(sheet) { result is not :no_room }
 
   // The player is never urged to grow a crystal that has no room.
   claim every wish in @wishes {
-    if wish.is_walled_in(sheet) { result is :spoiled }
+    if wish.is_walled_in(sheet) { result is :no_room }
   }
 
   if not @wishes.all(wish => wish.is_granted(sheet)) {
-    return if @is_spoiled(sheet) { :spoiled } else { :unfinished }
+    return if @lacks_room(sheet) { :no_room } else { :unfinished }
   }
 
   if growth.is_cold(temperatures.hottest()) { :accepted } else { :too_hot }

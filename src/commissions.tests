@@ -52,7 +52,7 @@ test "nobody accepts a sheet that's unworked, or all impurities" {
   var sheet = Sheet.cast(48, edit rng)
   expect order_book.all(order => order.judge(sheet, Heat.new(20)) is :unfinished)
   add_impurities(edit sheet, grid.spots())
-  expect order_book.all(order => order.judge(sheet, Heat.new(20)) is :spoiled)
+  expect order_book.all(order => order.judge(sheet, Heat.new(20)) is :no_room)
 }
 
 // Grain 0 has the last `area` cells, and impurities have the rest.
@@ -122,7 +122,7 @@ test "an order is spoiled by the first impurity that it can't spare" {
   var sheet = founders_with_impurities(buried[1..])
   expect verdict_on(piece, sheet) is :unfinished
   sheet.add_impurity(buried[0])
-  expect verdict_on(piece, sheet) is :spoiled
+  expect verdict_on(piece, sheet) is :no_room
 }
 
 // A band from top to bottom, whose halves meet only at a corner. So do the two sides of it.

@@ -5,8 +5,8 @@ part view/pages, view/petitions_page, view/keys, view/questions
 
 import extra/term_ui as ui
 import extra/tui { Key, Run, Style }
-import ./app { App }
-import ./commissions { Percent, Verdict, Wish, order_book }
+import ./app { App, Status }
+import ./commissions { Percent, Wish, order_book }
 import ./grid { Side }
 import ./growth
 import ./petitions { Attempt, Hindrance, Kind, Petition }

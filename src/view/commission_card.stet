@@ -8,19 +8,19 @@ table edge_name(side: Side) -> Str {
   :west  => "left"
 }
 
-table advice(verdict: Verdict, wish: Wish, is_in_pieces: Bool) -> Str {
-  :accepted         | _                | _     => "Ready! Press Enter to deliver it."
-  :too_hot          | _                | _     => "Now make it all cold. Turn off the torch and furnace, and cool the hot spots."
-  :spoiled          | _                | _     => "Too many impurities to finish this. Press n for a new sheet."
-  :blocked_by_pinch | _                | _     => "This can't be finished unless the latest pinch is taken back."
-  :blocked_for_now  | _                | _     => "This can't be finished yet. Too little of the pinch can go back for now."
-  :unfinished       | :fine_edge(_, _) | _     => "Hammer along the edge, and keep it gently warm."
-  :unfinished       | :giant(_)        | true  => "The crystal has to be in one piece. Torch the gaps to join it up."
-  :unfinished       | :giant(_)        | false => "Torch a big grain's border, or hammer its rivals."
+table advice(status: Status, wish: Wish, is_in_pieces: Bool) -> Str {
+  :ready                          | _                | _     => "Ready! Press Enter to deliver it."
+  :too_hot                        | _                | _     => "Now make it all cold. Turn off the torch and furnace, and cool the hot spots."
+  :no_room(:spoiled)              | _                | _     => "Too many impurities to finish this. Press n for a new sheet."
+  :no_room(:taking_back_saves_it) | _                | _     => "This can't be finished unless the latest pinch is taken back."
+  :no_room(:too_little_goes_back) | _                | _     => "This can't be finished yet. Too little of the pinch can go back for now."
+  :unfinished                     | :fine_edge(_, _) | _     => "Hammer along the edge, and keep it gently warm."
+  :unfinished                     | :giant(_)        | true  => "The crystal has to be in one piece. Torch the gaps to join it up."
+  :unfinished                     | :giant(_)        | false => "Torch a big grain's border, or hammer its rivals."
 }
 
 fn commission_card(game: App) -> Card {
-  (some(order), some(verdict)) = (game.commission(), game.verdict()) else return master_card()
+  (some(order), some(status)) = (game.commission(), game.status()) else return master_card()
 
   shop = game.shop
   var card: Card = [
@@ -33,13 +33,13 @@ fn commission_card(game: App) -> Card {
     card += wish_lines(shop.sheet, wish, is_met: not unmet.has(wish))
   }
 
-  if verdict is :too_hot {
+  if status is :too_hot {
     card.push(:label("Hottest spot {shop.temperatures.hottest()}°C", plain))
   }
 
   next_wish = unmet.first() else order.wishes[0]
-  words = advice(verdict, next_wish, next_wish.is_in_pieces(shop.sheet))
-  card.push(:paragraph(words, Style { color: :cyan, bold: verdict is :accepted }))
+  words = advice(status, next_wish, next_wish.is_in_pieces(shop.sheet))
+  card.push(:paragraph(words, Style { color: :cyan, bold: status is :ready }))
   card
 }
 
