@@ -82,7 +82,7 @@ pub fn App.status(self) -> Status? {
 
   // Nobody is told to melt down a city that taking back a pinch could save.
   claim if result == :no_room(:spoiled) {
-    not order_book[@delivered].could_be_finished(@shop.sheet_at_best())
+    not order_book[@delivered].could_be_finished(@shop.best_case_sheet())
   }
 
   // If the card says to take the pinch back, doing so leaves the commission room. If it says that
@@ -104,9 +104,9 @@ pub fn App.status(self) -> Status? {
 }
 
 fn outlook_for(order: Commission, shop: Workshop) -> Outlook {
-  if order.judge(shop.sheet_at_best(), shop.temperatures) is :no_room {
+  if order.judge(shop.best_case_sheet(), shop.temperatures) is :no_room {
     :spoiled
-  } else if order.judge(shop.sheet_if_taken_back(), shop.temperatures) is :no_room {
+  } else if order.judge(shop.taken_back_sheet(), shop.temperatures) is :no_room {
     :too_little_goes_back
   } else {
     :taking_back_saves_it

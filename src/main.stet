@@ -21,7 +21,7 @@ claim never uses sheet.Sheet.add_impurity except [workshop.Workshop.sprinkle]
 claim never uses workshop.Workshop.sprinkle except [view.handle_tool_keys]
 
 // An impurity goes only when the player takes its pinch back.
-claim never uses sheet.Sheet.remove_impurity except [pinch.Pinch.given_back]
+claim never uses sheet.Sheet.remove_impurity except [pinch.Pinch.taken_back]
 claim never uses workshop.Workshop.take_back_pinch except [view.handle_tool_keys]
 
 // Otherwise only a step of time gives a cell to a grain, or heals a mark.

@@ -54,7 +54,7 @@ pub fn Pinch.after_step(self) -> Pinch? {
 
 // Each cell is as it was, or else it's one of this pinch's impurities, and has gone back to the
 // citizen who had it. Any that remain have no such citizen beside them.
-pub spec fn Pinch.was_given_back(self, before: Sheet, after: Sheet) -> Bool {
+pub spec fn Pinch.was_taken_back(self, before: Sheet, after: Sheet) -> Bool {
   every spot in 0..cell_count {
     @stayed_or_went_back(before, after, spot)
       and if @owners.get(spot) is some(id) and after.cells[spot] is :impurity {
@@ -73,10 +73,10 @@ spec fn Pinch.stayed_or_went_back(self, before: Sheet, after: Sheet, spot: Spot)
       and after.shares_a_side(spot, id))
 }
 
-// **No grain jumps, and nobody who is lost comes back,** so a cell stays an impurity unless its
-// citizen is beside it.
-pub fn Pinch.given_back(self, take sheet: Sheet) -> Sheet {
-  claim @was_given_back(old sheet, result)
+// What u makes of a sheet. **No grain jumps, and nobody who is lost comes back,** so a cell stays
+// an impurity unless its citizen is beside it.
+pub fn Pinch.taken_back(self, take sheet: Sheet) -> Sheet {
+  claim @was_taken_back(old sheet, result)
   claim result.hammered == old sheet.hammered and result.next_id == old sheet.next_id
   claim every id: GrainId { result.areas.has(id) == (old sheet).areas.has(id) }
   claim if result.cells == old sheet.cells { identical(result, old sheet) }

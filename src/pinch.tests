@@ -64,7 +64,7 @@ fn left_by(take sheet: Sheet, spots: [Spot], meanwhile: fn(edit Sheet)) -> List<
   add_impurities(edit sheet, spots)
   thrown = Pinch.between(before, sheet) else panic("it landed on metal")
   meanwhile(edit sheet)
-  impurities(thrown.given_back(sheet))
+  impurities(thrown.taken_back(sheet))
 }
 
 test "cells go back by way of each other, in whichever order that takes" {

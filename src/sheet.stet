@@ -112,7 +112,7 @@ pub fn Sheet.remove_impurity(edit self, spot: Spot, id: GrainId) {
 
 // The sheet as it would be if each of these impurities went back to its owner, beside it or not,
 // unless that grain is lost. This is only for weighing what might yet be done.
-pub fn Sheet.supposing_returned(self, owners: Map<Spot, GrainId>) -> Sheet {
+pub fn Sheet.best_case(self, owners: Map<Spot, GrainId>) -> Sheet {
   claim every spot in 0..cell_count {
     (result.cells[spot] is :impurity)
       == (@cells[spot] is :impurity and not (owners.get(spot) is some(id) and @areas.has(id)))

@@ -208,34 +208,35 @@ pub fn Workshop.sprinkle(edit self) {
   @docket.judge(@sheet, edit @town)
 }
 
-// The sheet with only those impurities that can never be taken back.
-pub fn Workshop.sheet_at_best(self) -> Sheet {
+// The sheet with only those impurities that can never be taken back. It may be better than anything
+// that u can give now, and is only for judging whether there's hope.
+pub fn Workshop.best_case_sheet(self) -> Sheet {
   claim every spot in 0..grid.cell_count {
     (result.cells[spot] is :impurity) == @has_lasting_impurity(spot)
   }
 
-  if @pinch is some(latest) { @sheet.supposing_returned(latest.owners) } else { @sheet }
+  if @pinch is some(latest) { @sheet.best_case(latest.owners) } else { @sheet }
 }
 
-// The sheet as it would be if the latest pinch were taken back now.
-pub fn Workshop.sheet_if_taken_back(self) -> Sheet {
-  if @pinch is some(latest) { latest.given_back(@sheet) } else { @sheet }
+// The sheet that u leaves, if it's pressed now.
+pub fn Workshop.taken_back_sheet(self) -> Sheet {
+  if @pinch is some(latest) { latest.taken_back(@sheet) } else { @sheet }
 }
 
 // How many of the latest pinch's cells could go back now.
 pub fn Workshop.cells_to_take_back(self) -> Int {
-  @sheet.impurities - @sheet_if_taken_back().impurities
+  @sheet.impurities - @taken_back_sheet().impurities
 }
 
 // Does nothing unless some cell can go back.
 pub fn Workshop.take_back_pinch(edit self) {
   claim if old @pinch is some(latest) {
-    latest.was_given_back(old @sheet, @sheet)
+    latest.was_taken_back(old @sheet, @sheet)
   } else {
     @sheet.cells == old @sheet.cells
   }
 
-  claim identical(@sheet, (old self).sheet_if_taken_back())
+  claim identical(@sheet, (old self).taken_back_sheet())
 
   // It's taken back only once.
   claim @pinch == if @sheet.cells == old @sheet.cells { old @pinch } else { none }
@@ -254,7 +255,7 @@ pub fn Workshop.take_back_pinch(edit self) {
   claim @town.today == old @town.today
   claim if @docket.open == old @docket.open { @town.chronicle == old @town.chronicle }
 
-  restored = @sheet_if_taken_back()
+  restored = @taken_back_sheet()
   if restored.cells == @sheet.cells { return }
   @sheet = restored
   @pinch = none
