@@ -1,12 +1,13 @@
 // The state of a game. This module neither draws nor reads keys.
 import random { Rng }
+import ./calendar
 import ./commissions { Commission, order_book }
 import ./grid { Side }
 import ./workshop { Workshop }
 
 // At this pace, a day in the city lasts a second.
 pub const tick = 100ms
-const steps_per_tick = workshop.steps_per_day / 10
+const steps_per_tick = calendar.steps_per_day / 10
 
 pub table Page | next: Page {
   sheet        | :chronicle

@@ -1,9 +1,10 @@
 // The petition that's open, and the record of those that have ended. This module only reads the
 // sheet.
+import ./calendar { steps_per_day }
 import ./petitions { Attempt, Kind, Outcome, Petition }
 import ./sheet { GrainId, Sheet }
+import ./tools { Furnace, Jet }
 import ./town { Town }
-import ./workshop { Furnace, Jet, steps_per_day }
 
 const days_of_notice = 5
 

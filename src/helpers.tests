@@ -1,8 +1,10 @@
 // Ways for tests to lay out a sheet by hand, to work on it with the tools, and to let time pass.
+import ./calendar
 import ./grid { Side, Spot }
 import ./petitions { Petition }
 import ./sheet { GrainId, Sheet }
-import ./workshop { Furnace, Reach, Workshop }
+import ./tools { Furnace, Reach }
+import ./workshop { Workshop }
 
 pub fn spots_where(is_chosen: fn(Spot) -> Bool) -> List<Spot> { grid.spots().filter(is_chosen) }
 
@@ -91,12 +93,12 @@ pub fn painted(strokes: [Stroke]) -> Sheet {
 }
 
 pub fn pass_days(edit shop: Workshop, days: Size) {
-  for _ in 0..days * workshop.steps_per_day { shop.step() }
+  for _ in 0..days * calendar.steps_per_day { shop.step() }
 }
 
 // Of a day.
 pub fn pass_tenths(edit shop: Workshop, tenths: Size) {
-  for _ in 0..tenths * workshop.steps_per_day / 10 { shop.step() }
+  for _ in 0..tenths * calendar.steps_per_day / 10 { shop.step() }
 }
 
 pub fn move_to(edit shop: Workshop, spot: Spot) {

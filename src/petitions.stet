@@ -1,6 +1,7 @@
 // Who asks the player for help, and how a petition is judged. This module only reads the sheet.
+import ./calendar { steps_per_day }
 import ./sheet { GrainId, Sheet }
-import ./workshop { Furnace, Jet, steps_per_day }
+import ./tools { Furnace, Jet }
 
 // A citizen needs more cells than this to ask.
 pub const too_small_to_ask = 20

@@ -1,7 +1,7 @@
 import ./app
 import ./helpers { bury_cell, move_to, pass_days, plant_grain, set_furnace, set_reach, with_grain }
 import ./petitions { Kind, Petition }
-import ./workshop { Furnace, Reach }
+import ./tools { Furnace, Reach }
 
 fn drawn(shop: Workshop, size: (Int, Int), has_color: Bool, edges: [Side] = []) -> Text {
   var frame = Frame.new(size)

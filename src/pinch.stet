@@ -1,7 +1,7 @@
 // A pinch of impurities that has been thrown, and how it's taken back.
+import ./calendar { steps_per_day }
 import ./grid { Spot, cell_count }
 import ./sheet { GrainId, Sheet }
-import ./workshop { steps_per_day }
 
 pub const days_to_take_back = 5
 

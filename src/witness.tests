@@ -5,8 +5,9 @@ import ./grid { Spot }
 import ./helpers { move_to }
 import ./petitions { Kind, Outcome, Petition }
 import ./sheet { Cell }
+import ./tools { Jet }
 import ./town { Event }
-import ./workshop { Jet, Workshop }
+import ./workshop { Workshop }
 
 type Witness {
   // Of this sheet's petitions.

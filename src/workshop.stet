@@ -1,38 +1,24 @@
 // One sheet on the bench: the player's tools, and the passing of time. The same seed and the same
 // actions always give the same city.
 import random { Rng }
+import ./calendar { steps_per_day }
 import ./docket { Docket, Notice, Tally }
 import ./grid { Side, Spot }
 import ./growth
-import ./heat { Degrees, Heat, PerMille }
+import ./heat { Heat, PerMille }
 import ./petitions { Kind }
 import ./pinch { Pinch, buried_from }
 import ./sheet { Sheet, nobody_returned }
+import ./tools { Furnace, Jet, Reach }
 import ./town { Town }
 
 const founder_count = 48
-pub const steps_per_day = 60
 
 const torch_power: PerMille = 60
 const water_power: PerMille = 150
 
 // The share of the cells within reach that one pinch of impurities lands on.
 const pinch_percent = 5
-
-// What the player is playing over the metal.
-pub type Jet = off | torch | water
-
-pub table Furnace | degrees: Degrees | next: Furnace {
-  off             | heat.room        | :warm
-  warm            | 400              | :hot
-  hot             | 650              | :off
-}
-
-pub table Reach | radius: Size | next: Reach {
-  narrow        | 2            | :medium
-  medium        | 4            | :wide
-  wide          | 7            | :narrow
-}
 
 pub type Workshop {
   pub readonly sheet: Sheet,

@@ -1,6 +1,7 @@
 import random
 import /src/helpers
 import /src/screens
+import /src/tools { Furnace, Jet }
 
 // Fewer than 30 days.
 type Endured = Int where 0 <= it < 1800
@@ -105,8 +106,8 @@ test "whatever its days, a card says that it's too late exactly when it can no l
   kind: Kind,
   endured: Endured,
   idle: Idle,
-  furnace: workshop.Furnace,
-  jet: workshop.Jet,
+  furnace: Furnace,
+  jet: Jet,
 ) {
   set_time_limit(120s)
   for steps_lost in [idle, 1800, 1801] {
