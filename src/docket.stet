@@ -1,6 +1,6 @@
 // The petition that's open, and the record of those that have ended. This module only reads the
 // sheet.
-import ./calendar { steps_per_day }
+import ./calendar
 import ./petitions { Attempt, Kind, Outcome, Petition }
 import ./sheet { GrainId, Sheet }
 import ./tools { Furnace, Jet }
@@ -20,8 +20,7 @@ pub fn Notice.after_step(self) -> Notice? {
     (later.petition, later.outcome) == (@petition, @outcome) and later.steps_run == @steps_run + 1
   }
 
-  later = Notice { ..self, steps_run: @steps_run + 1 }
-  if later.steps_run < days_of_notice * steps_per_day { later } else { none }
+  Notice { ..self, steps_run: try calendar.count_step(@steps_run, days_of_notice) }
 }
 
 pub type Docket {

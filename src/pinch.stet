@@ -1,5 +1,5 @@
 // A pinch of impurities that has been thrown, and how it's taken back.
-import ./calendar { steps_per_day }
+import ./calendar
 import ./grid { Spot, cell_count }
 import ./sheet { GrainId, Sheet }
 
@@ -48,8 +48,7 @@ pub fn Pinch.after_step(self) -> Pinch? {
     later.owners == @owners and later.steps_run == @steps_run + 1
   }
 
-  later = Pinch { ..self, steps_run: @steps_run + 1 }
-  if later.steps_run < days_to_take_back * steps_per_day { later } else { none }
+  Pinch { ..self, steps_run: try calendar.count_step(@steps_run, days_to_take_back) }
 }
 
 // Each cell is as it was, or else it's one of this pinch's impurities, and has gone back to the
