@@ -26,8 +26,8 @@ pub type Status = no_room(Outlook) | unfinished | too_hot | ready
 // What hope there is for a commission that impurities have left no room.
 pub type Outlook =
   | taking_back_saves_it  // u, pressed now, would make room
-  | too_little_goes_back  // it wouldn't, but it would if the pinch's citizens returned to its side
-  | spoiled               // no taking back could
+  | too_little_goes_back  // it wouldn't, though the sheet's best case has room
+  | spoiled               // not even its best case has room
 
 pub type App {
   pub shop: Workshop,

@@ -42,7 +42,7 @@ fn App.grow_giant(edit self, percent: commissions.Percent) {
   var rng = random.new(1)
   set_furnace(edit @shop, :hot)
   for _ in 0..120 {
-    if commissions.Wish.giant(percent).is_granted(@shop.sheet) { return }
+    if commissions.Wish.giant(percent).is_reached(@shop.sheet) { return }
     giant = @shop.sheet.areas.keys().max_by(id => @shop.sheet.area(id)) else panic("there's metal")
     if rng.choice(helpers.just_beyond(@shop.sheet, giant)) is some(spot) {
       move_to(edit @shop, spot)

@@ -145,7 +145,7 @@ pub fn Wish.progress(self, sheet: Sheet) -> Int {
   }
 }
 
-pub fn Wish.is_granted(self, sheet: Sheet) -> Bool {
+pub fn Wish.is_reached(self, sheet: Sheet) -> Bool {
   claim result == @is_met(sheet)
 
   @progress(sheet) >= @target()
@@ -169,7 +169,7 @@ fn Wish.cells_needed(self) -> Int {
 pub fn Wish.is_in_pieces(self, sheet: Sheet) -> Bool {
   :giant(_) = self else return false
   needed = @cells_needed()
-  sheet.areas.any((_, area) => area >= needed) and not @is_granted(sheet)
+  sheet.areas.any((_, area) => area >= needed) and not @is_reached(sheet)
 }
 
 // The most cells that the impurities leave for a wish. A crystal's all have to be in one stretch.
@@ -221,7 +221,7 @@ pub fn Commission.judge(self, sheet: Sheet, temperatures: Heat) -> Verdict {
     if wish.is_walled_in(sheet) { result is :no_room }
   }
 
-  if not @wishes.all(wish => wish.is_granted(sheet)) {
+  if not @wishes.all(wish => wish.is_reached(sheet)) {
     return if @lacks_room(sheet) { :no_room } else { :unfinished }
   }
 

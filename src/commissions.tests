@@ -35,9 +35,9 @@ test "each edge is judged by its own cells" {
 
 test "an edge that's one cell short is refused, and an impurity doesn't count" {
   var sheet = with_bottom_grains(13, 2)
-  expect Wish.fine_edge(:south, 50).is_granted(sheet)
+  expect Wish.fine_edge(:south, 50).is_reached(sheet)
   sheet.add_impurity(35 * grid.width)
-  expect not Wish.fine_edge(:south, 50).is_granted(sheet)
+  expect not Wish.fine_edge(:south, 50).is_reached(sheet)
 }
 
 test "work has to be finished and cold" {

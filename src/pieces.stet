@@ -4,7 +4,7 @@ import ./grid { Side, Spot, cell_count }
 import ./sheet { Cell, GrainId }
 
 // This has its own numbers, so that a slip in grid can't change it too.
-pub spec fn share_a_side(a: Spot, b: Spot) -> Bool {
+pub spec fn are_neighbors(a: Spot, b: Spot) -> Bool {
   (a % 52 - b % 52).abs() + (a / 52 - b / 52).abs() == 1
 }
 
@@ -15,11 +15,11 @@ pub spec fn hang_together(cells: [Cell], spots: [Spot]) -> Bool {
     cells[spot] is :metal(_)
       and cells[spot] == cells[spots[0]]
       and (every earlier in 0..at { spots[earlier] != spot })
-      and (at == 0 or any earlier in 0..at { share_a_side(spots[earlier], spot) })
+      and (at == 0 or any earlier in 0..at { are_neighbors(spots[earlier], spot) })
   }
 }
 
-// Impurities stay for good, so this is true of whatever the player makes of a sheet.
+// This is true of whatever the player makes of a sheet, short of taking back a pinch.
 pub spec fn keeps_impurities(cells: [Cell], later: [Cell]) -> Bool {
   later.size == cells.size and every spot in 0..cells.size {
     if cells[spot] is :impurity { later[spot] is :impurity }
@@ -30,7 +30,7 @@ pub spec fn keeps_impurities(cells: [Cell], later: [Cell]) -> Bool {
 spec fn is_whole(cells: [Cell], piece: [Spot]) -> Bool {
   cells.size == cell_count and every spot in piece {
     every other: Spot {
-      if share_a_side(spot, other) and cells[other] == cells[spot] { piece.has(other) }
+      if are_neighbors(spot, other) and cells[other] == cells[spot] { piece.has(other) }
     }
   }
 }
@@ -38,7 +38,7 @@ spec fn is_whole(cells: [Cell], piece: [Spot]) -> Bool {
 fn joined_neighbors(cells: [Cell], spot: Spot) -> List<Spot> {
   require cells.size == cell_count
   claim every other: Spot {
-    result.has(other) == (share_a_side(spot, other) and cells[other] == cells[spot])
+    result.has(other) == (are_neighbors(spot, other) and cells[other] == cells[spot])
   }
 
   Side.all
@@ -147,7 +147,8 @@ fn holder(cells: [Cell], piece: [Spot]) -> GrainId? {
 // Whose the largest piece is, taking the elder on a tie.
 pub fn holder_of_largest(cells: [Cell]) -> GrainId? { holder(cells, largest(cells)) }
 
-// The largest stretch of metal, whatever its grains. No piece can ever grow larger than this.
+// The largest stretch of metal, whatever its grains. No piece can grow larger than this while these
+// impurities stay.
 pub fn largest_stretch(cells: [Cell]) -> List<Spot> {
   require cells.size == cell_count
   claim any later: List<Cell> {

@@ -57,7 +57,7 @@ pub spec fn Pinch.was_taken_back(self, before: Sheet, after: Sheet) -> Bool {
   every spot in 0..cell_count {
     @stayed_or_went_back(before, after, spot)
       and if @owners.get(spot) is some(id) and after.cells[spot] is :impurity {
-        not after.shares_a_side(spot, id)
+        not after.has_grain_beside(spot, id)
       } else {
         true
       }
@@ -69,7 +69,7 @@ spec fn Pinch.stayed_or_went_back(self, before: Sheet, after: Sheet, spot: Spot)
     or (before.cells[spot] is :impurity
       and @owners.get(spot) is some(id)
       and after.cells[spot] == :metal(id)
-      and after.shares_a_side(spot, id))
+      and after.has_grain_beside(spot, id))
 }
 
 // What u makes of a sheet. **No grain jumps, and nobody who is lost comes back,** so a cell stays

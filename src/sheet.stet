@@ -91,21 +91,22 @@ pub fn Sheet.join(edit self, spot: Spot, side: Side) {
 
 pub fn Sheet.add_impurity(edit self, spot: Spot) { @assign(spot, :impurity) }
 
-pub spec fn Sheet.shares_a_side(self, spot: Spot, id: GrainId) -> Bool {
+// One of that grain's cells shares a side with this one.
+pub spec fn Sheet.has_grain_beside(self, spot: Spot, id: GrainId) -> Bool {
   any side: Side {
     grid.neighbor(spot, side) is some(other) and @cells[other] == :metal(id)
   }
 }
 
 pub fn Sheet.is_beside(self, spot: Spot, id: GrainId) -> Bool {
-  claim result == @shares_a_side(spot, id)
+  claim result == @has_grain_beside(spot, id)
 
   Side.all.any(side => grid.neighbor(spot, side) is some(other) and @cells[other] == :metal(id))
 }
 
 // Gives an impurity's cell to a grain that's beside it.
 pub fn Sheet.remove_impurity(edit self, spot: Spot, id: GrainId) {
-  proved require @cells[spot] is :impurity and @shares_a_side(spot, id)
+  proved require @cells[spot] is :impurity and @has_grain_beside(spot, id)
 
   @assign(spot, :metal(id))
 }

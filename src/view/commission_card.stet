@@ -28,7 +28,7 @@ fn commission_card(game: App) -> Card {
     :label(order.piece, Style { bold: true }),
   ]
 
-  unmet = order.wishes.filter(wish => not wish.is_granted(shop.sheet))
+  unmet = order.wishes.filter(wish => not wish.is_reached(shop.sheet))
   for wish in order.wishes {
     card += wish_lines(shop.sheet, wish, is_met: not unmet.has(wish))
   }
