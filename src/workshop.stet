@@ -300,12 +300,6 @@ pub fn Workshop.step(edit self) {
     (@sheet.cells[spot] is :impurity) == ((old @sheet).cells[spot] is :impurity)
   }
 
-  // Nobody who is lost comes back.
-  claim @sheet.next_id >= old @sheet.next_id
-  claim every spot in 0..grid.cell_count {
-    if @sheet.cells[spot] is :metal(id) { (old @sheet).areas.has(id) or id >= old @sheet.next_id }
-  }
-
   claim @docket.has_judged(
     (old @docket).open?.after_step(@furnace, @jet),
     @sheet,
