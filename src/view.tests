@@ -75,6 +75,25 @@ test "the first screen fits 80 by 24" {
   expect not screen.contains("…")
 }
 
+test "README.md's steps deliver the first knife, whether the player is quick or slow" {
+  set_time_limit(120s)
+  seconds_to_react = each(0, 1, 10)
+  var player = Player {}
+  player.wait(seconds_to_react)
+  expect player.press("p" + hammer_the_edge + "p").contains("A knife for the cook")
+  player.wait(2)
+  expect player.commission_says("Now make it all cold.")
+
+  player.wait(seconds_to_react)
+  _ = player.press("ff")
+  player.wait(3)
+  expect player.commission_says("Ready! Press Enter to deliver it.")
+
+  expect player.press("\r")
+    .contains("A knife for the cook is delivered, and the city rings its bells.")
+  expect player.commission_says("Commission 2 of 6 A gem for the jeweler")
+}
+
 test "Tab turns the pages, and Esc goes back to the sheet" {
   expect screen_after("\t").contains("The town chronicle")
   expect screen_after("\t\t").contains("The census")
