@@ -44,8 +44,8 @@ README.md gives the rest, and its numbers are the rules.
 - A petition is judged after each sixtieth of a day, and after each whole pinch is thrown or taken back, so
   `u` can grant Ambition. It goes by the furnace's setting and the water's switch, and not by any temperature.
 - The chronicle has one entry when a petition is accepted, and one when it ends, after that moment's other
-  news. If it fails for several reasons at once, the one given is the loss of the first lost citizen that
-  it names. A notice doesn't name that citizen.
+  news. As its reason, a loss comes before too many impurities. If several of its citizens are lost at once,
+  the reason is the first that it names. A notice doesn't name the citizen.
 
 ### Taking back
 - A citizen is beside a cell if it shares a side with it, or with another cell that `u` gives back. So a
